@@ -1,0 +1,266 @@
+// The program's own division. It hands over and swaps lots for as long as that raises the product
+// of what the cousins think their own shares are worth. Once no lot can be handed over in that way,
+// the promise holds, as `settled_is_fair` shows.
+import random
+import ./envy { Scores, is_division, is_fair_to, keeps_promise, part, score, share_value, worth }
+
+// The search is run from this many shuffled divisions. More would take longer and seldom do better.
+const attempts = 64
+
+// Returns the cousin who gets each lot. The same scores always give the same division.
+pub fn propose(scores: Scores) -> List<Size> {
+  require scores.cousin_count > 0
+  claim is_division(scores, result)
+  claim keeps_promise(scores, result)
+
+  // Nobody is handed a lot that they gave no points to while another cousin wants it.
+  claim every lot in 0..result.size {
+    every cousin in 0..scores.cousin_count {
+      if score(scores, lot, cousin) > 0 { score(scores, lot, result[lot]) > 0 }
+    }
+  }
+
+  var holders = attempt(scores, 0), least = drawbacks(scores, holders)
+  for seed in 1..attempts {
+    invariant is_division(scores, holders)
+
+    candidate = attempt(scores, seed)
+    found = drawbacks(scores, candidate)
+    if found < least { (holders, least) = (candidate, found) }
+  }
+
+  deal_unwanted(scores, edit holders)
+
+  // The claims rest on this step alone, so the ones above are free to change.
+  settle(scores, edit holders)
+  prove keeps_promise(scores, holders) by { settled_keeps_promise(scores, holders) }
+  holders
+}
+
+fn attempt(scores: Scores, seed: Int) -> List<Size> {
+  require scores.cousin_count > 0
+  claim is_division(scores, result)
+
+  var rng = random.new(seed)
+  var holders = List<Size>()
+  for _ in scores.lots { holders.push(rng.below(scores.cousin_count)) }
+  loop {
+    invariant is_division(scores, holders)
+
+    settle(scores, edit holders)
+    if not swap_lots(scores, edit holders) { return holders }
+  }
+}
+
+// Ranks the attempts, the least first: by how many cousins get nothing that they want, then by the
+// total envy, and then by the product of the shares' values.
+fn drawbacks(scores: Scores, holders: [Size]) -> (Int, Int, F64) {
+  var left_out = 0, total_envy = 0, log_product = 0.0
+  for judge in 0..scores.cousin_count {
+    var values = List.filled(scores.cousin_count, 0)
+    for lot, holder in holders { values[holder] += scores.lots[lot][judge] }
+
+    own = values[judge]
+    total_envy += values.sum(theirs => max(theirs - own, 0))
+    if own == 0 { left_out += 1 } else { log_product += F64(own).ln() }
+  }
+
+  (left_out, total_envy, -log_product)
+}
+
+// Each lot that has no points at all goes to whoever has the fewest lots.
+fn deal_unwanted(scores: Scores, edit holders: List<Size>) {
+  proved require is_division(scores, holders)
+  claim is_division(scores, holders)
+
+  var counts = List.filled(scores.cousin_count, 0)
+  for lot, holder in holders {
+    if is_wanted(scores, lot) { counts[holder] += 1 }
+  }
+
+  for lot in 0..holders.size {
+    if is_wanted(scores, lot) { continue }
+    fewest = counts.find_min_by(count => count) else panic("a lot has a holder")
+    holders[lot] = fewest
+    counts[fewest] += 1
+  }
+}
+
+fn is_wanted(scores: Scores, lot: Size) -> Bool { scores.lots[lot].any(points => points > 0) }
+
+// Compares what two cousins' shares are worth to them before and after a trade. It's a gain if
+// fewer of them are left with nothing, or else if the product rises. Each gain raises the same
+// measure for the whole family, so the search can't go round in a circle.
+fn is_gain(first: Int, second: Int, new_first: Int, new_second: Int) -> Bool {
+  served = Int(first > 0) + Int(second > 0)
+  new_served = Int(new_first > 0) + Int(new_second > 0)
+  if served != new_served { return new_served > served }
+  max(new_first, 1) * max(new_second, 1) > max(first, 1) * max(second, 1)
+}
+
+fn own_values(scores: Scores, holders: [Size]) -> List<Int> {
+  proved require is_division(scores, holders)
+  claim result.size == scores.cousin_count
+  claim every cousin in 0..result.size { result[cousin] == worth(scores, holders, cousin, cousin) }
+
+  List.filled_by(scores.cousin_count, cousin => share_value(scores, holders, cousin, cousin))
+}
+
+// Makes each swap of two lots that's a gain, and returns whether there was one.
+fn swap_lots(scores: Scores, edit holders: List<Size>) -> Bool {
+  proved require is_division(scores, holders)
+  claim is_division(scores, holders)
+
+  var wanted = List<Size>()
+  for lot in 0..holders.size {
+    if is_wanted(scores, lot) { wanted.push(lot) }
+  }
+
+  var own = own_values(scores, holders), has_swapped = false
+  for at, lot in wanted {
+    for other_lot in wanted[..at] {
+      (first, second) = (holders[lot], holders[other_lot])
+      if first == second { continue }
+      new_first = own[first] - scores.lots[lot][first] + scores.lots[other_lot][first]
+      new_second = own[second] - scores.lots[other_lot][second] + scores.lots[lot][second]
+      if not is_gain(own[first], own[second], new_first, new_second) { continue }
+
+      holders.swap(lot, other_lot)
+      own[first] = new_first
+      own[second] = new_second
+      has_swapped = true
+    }
+  }
+
+  has_swapped
+}
+
+// Hands lots over until doing so is no longer a gain.
+fn settle(scores: Scores, edit holders: List<Size>) {
+  proved require is_division(scores, holders)
+  claim is_division(scores, holders) and is_settled(scores, holders)
+
+  loop {
+    invariant is_division(scores, holders)
+
+    spec start = holders
+    var own = own_values(scores, holders), has_moved = false
+    for lot in 0..holders.size {
+      invariant is_division(scores, holders) and own.size == scores.cousin_count
+      invariant if not has_moved {
+        holders == start
+          and (every cousin in 0..own.size { own[cousin] == worth(scores, start, cousin, cousin) })
+          and every done in 0..lot { stays(scores, start, done) }
+      }
+
+      giver = holders[lot]
+      taker = find_taker(scores.lots[lot], own, giver) else continue
+      holders[lot] = taker
+      own[giver] -= scores.lots[lot][giver]
+      own[taker] += scores.lots[lot][taker]
+      has_moved = true
+    }
+
+    if not has_moved { return }
+  }
+}
+
+// Returns a cousin whom it would be a gain to hand a lot to, given everyone's points for it.
+fn find_taker(points: [envy.Points], own: [Int], giver: Size) -> Size? {
+  require points.size == own.size and giver < own.size
+  claim if result is some(taker) { taker < own.size }
+  claim if result is none {
+    every taker in 0..own.size {
+      taker == giver or is_no_gain(own[taker], own[giver], points[taker], points[giver])
+    }
+  }
+
+  for taker, value in own {
+    if taker == giver { continue }
+    if is_gain(value, own[giver], value + points[taker], own[giver] - points[giver]) {
+      return taker
+    }
+  }
+
+  none
+}
+
+// What follows if it's no gain to hand over a lot that's worth `gained` to the taker and `lost` to
+// the giver.
+spec fn is_no_gain(taker_has: Int, giver_has: Int, gained: Int, lost: Int) -> Bool {
+  if taker_has >= 0 and giver_has >= lost and gained > 0 {
+    lost > 0 and gained * giver_has <= lost * (taker_has + gained)
+  }
+}
+
+spec fn stays(scores: Scores, holders: [Size], lot: Int) -> Bool {
+  giver = holders.get(lot) else return true
+  every taker in 0..scores.cousin_count {
+    taker == giver
+      or is_no_gain(
+        worth(scores, holders, taker, taker),
+        worth(scores, holders, giver, giver),
+        score(scores, lot, taker),
+        score(scores, lot, giver),
+      )
+  }
+}
+
+spec fn is_settled(scores: Scores, holders: [Size]) -> Bool {
+  every lot in 0..holders.size { stays(scores, holders, lot) }
+}
+
+proof fn settled_keeps_promise(scores: Scores, holders: [Size]) {
+  require is_division(scores, holders), is_settled(scores, holders)
+  claim keeps_promise(scores, holders)
+
+  prove every judge in 0..scores.cousin_count {
+    every holder in 0..scores.cousin_count { is_fair_to(scores, holders, judge, holder) }
+  } by {
+    settled_is_fair(scores, holders, judge, holder)
+  }
+}
+
+// Suppose that the envy outlasted the removal of any one lot. Then `own + gained < theirs` for each
+// lot in the share, and as it stays where it is, `gained * held <= lost * (theirs - 1)`. Summing
+// over the share gives `theirs * held <= held * (theirs - 1)`, which can't be.
+proof fn settled_is_fair(scores: Scores, holders: [Size], judge: Int, holder: Int) {
+  require is_division(scores, holders), is_settled(scores, holders)
+  require 0 <= judge < scores.cousin_count, 0 <= holder < scores.cousin_count
+  claim is_fair_to(scores, holders, judge, holder)
+
+  if not is_fair_to(scores, holders, judge, holder) {
+    lots = range_list(0, holders.size)
+    theirs = worth(scores, holders, judge, holder)
+    held = worth(scores, holders, holder, holder)
+    prove worth(scores, holders, judge, judge) >= 0
+    prove every lot in lots { part(scores, holders, holder, holder, lot) <= held }
+    prove every lot in lots {
+      held * part(scores, holders, judge, holder, lot)
+        <= (theirs - 1) * part(scores, holders, holder, holder, lot)
+    }
+
+    sum_le(
+      lots,
+      lot => held * part(scores, holders, judge, holder, lot),
+      lot => (theirs - 1) * part(scores, holders, holder, holder, lot),
+    )
+    worth_scaled(scores, holders, judge, holder, held)
+    worth_scaled(scores, holders, holder, holder, theirs - 1)
+    prove held * theirs <= (theirs - 1) * held
+    prove held == 0
+    prove every lot in lots { part(scores, holders, judge, holder, lot) == 0 }
+  }
+}
+
+proof fn worth_scaled(scores: Scores, holders: [Size], judge: Int, holder: Int, factor: Int) {
+  claim range_list(0, holders.size).sum(lot => factor * part(scores, holders, judge, holder, lot))
+    == factor * worth(scores, holders, judge, holder)
+
+  sum_scaled(
+    range_list(0, holders.size),
+    factor,
+    lot => part(scores, holders, judge, holder, lot),
+    lot => factor * part(scores, holders, judge, holder, lot),
+  )
+}

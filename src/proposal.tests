@@ -1,0 +1,93 @@
+import ./envy { Points }
+
+// Takes a row of points for each cousin, as they would write them down.
+fn scores_of(cousins: [List<Points>]) -> Scores {
+  lots = List.filled_by(cousins[0].size, lot => cousins.map(points => points[lot]))
+  Scores { cousin_count: cousins.size, lots }
+}
+
+// Each cousin spends a hundred points in random lumps, so that many lots get none.
+fn random_scores(seed: Int, cousin_count: Size, lot_count: Size) -> Scores {
+  var rng = random.new(seed), cousins = List<List<Points>>()
+  for _ in 0..cousin_count {
+    var points = List.filled(lot_count, Points(0)), left = 100
+    while left > 0 {
+      lump = 1 + rng.below(min(left, 30))
+      points[rng.below(lot_count)] += lump
+      left -= lump
+    }
+
+    cousins.push(points)
+  }
+
+  scores_of(cousins)
+}
+
+// A plain model, from the spec's words: the judge's points for each lot in a share.
+fn share(scores: Scores, holders: [Size], judge: Size, holder: Size) -> List<Int> {
+  var points = List<Int>()
+  for lot, found in holders {
+    if found == holder { points.push(scores.lots[lot][judge]) }
+  }
+
+  points
+}
+
+// Returns the most envy that anyone feels, with or without the best lot of the envied share.
+fn worst_envy(scores: Scores, holders: [Size], removes_one: Bool) -> Int {
+  var worst = 0
+  for judge in 0..scores.cousin_count {
+    for holder in 0..scores.cousin_count {
+      theirs = share(scores, holders, judge, holder)
+      removed = if removes_one { theirs.max() else 0 } else { 0 }
+      worst = max(worst, theirs.sum() - removed - share(scores, holders, judge, judge).sum())
+    }
+  }
+
+  worst
+}
+
+test "cousins who want different things each get them" {
+  expect propose(scores_of([[80, 10, 10], [10, 10, 80], [10, 80, 10]])) == [0, 2, 1]
+}
+
+test "it finds a division with no envy where taking turns wouldn't" {
+  // By turns, the first cousin would take the first lot, and the second would envy them.
+  expect propose(scores_of([[40, 30, 30], [70, 15, 15]])) == [1, 0, 0]
+}
+
+test "cousins with the same points get equal shares" {
+  scores = scores_of([[30, 30, 20, 10, 10], [30, 30, 20, 10, 10]])
+  expect worst_envy(scores, propose(scores), removes_one: false) == 0
+}
+
+test "when everyone wants just the one portrait, the others get the rest" {
+  holders = propose(scores_of([[100, 0, 0], [100, 0, 0], [100, 0, 0]]))
+  expect holders.sorted() == [0, 1, 2]
+}
+
+test "lots that nobody wants even out the number of lots" {
+  expect propose(scores_of([[50, 50, 0, 0, 0, 0], [0, 0, 100, 0, 0, 0]])) == [0, 0, 1, 1, 0, 1]
+}
+
+test "it copes with one cousin, no lots, no points, and more cousins than lots" {
+  expect propose(scores_of([[60, 40]])) == [0, 0]
+  expect propose(scores_of([[], []])).is_empty()
+  expect propose(scores_of([[0, 0], [0, 0]])) == [0, 1]
+  expect propose(scores_of([[100], [100], [100]])).size == 1
+}
+
+type CousinCount = Int where 1 <= it <= 6
+type LotCount = Int where 1 <= it <= 14
+
+test "the search ends, and a plain model agrees that it keeps the promise" (
+  seed: Int,
+  cousins: CousinCount,
+  lots: LotCount,
+) {
+  scores = random_scores(seed, cousins, lots)
+  holders = propose(scores)
+  expect holders.size == lots and holders.all(holder => holder < cousins)
+  expect worst_envy(scores, holders, removes_one: true) == 0
+  expect propose(scores) == holders
+}
