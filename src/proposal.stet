@@ -1,24 +1,30 @@
 // The program's own division. It hands over and swaps lots for as long as that raises the product
 // of what the cousins think their own shares are worth. Once no lot can be handed over in that way,
-// the promise holds, as `settled_is_fair` shows.
+// the promise holds, as `settled_is_fair` shows. It then eases what envy is left, by trades that
+// keep the promise.
 import random
-import ./envy { Scores, is_division, is_fair_to, keeps_promise, part, score, share_value, worth }
+import ./envy {
+  Scores, is_division, is_fair_to, keeps_promise, opinion, part, score, share_value, worth,
+}
 
 // The search is run from this many shuffled divisions. More would take longer and seldom do better.
 const attempts = 64
+
+// Nobody is handed a lot that they gave no points to while another cousin wants it.
+pub spec fn wastes_nothing(scores: Scores, holders: [Size]) -> Bool {
+  every lot in 0..holders.size {
+    every cousin in 0..scores.cousin_count {
+      if score(scores, lot, cousin) > 0 { score(scores, lot, holders[lot]) > 0 }
+    }
+  }
+}
 
 // Returns the cousin who gets each lot. The same scores always give the same division.
 pub fn propose(scores: Scores) -> List<Size> {
   require scores.cousin_count > 0
   claim is_division(scores, result)
   claim keeps_promise(scores, result)
-
-  // Nobody is handed a lot that they gave no points to while another cousin wants it.
-  claim every lot in 0..result.size {
-    every cousin in 0..scores.cousin_count {
-      if score(scores, lot, cousin) > 0 { score(scores, lot, result[lot]) > 0 }
-    }
-  }
+  claim wastes_nothing(scores, result)
 
   var holders = attempt(scores, 0), least = drawbacks(scores, holders)
   for seed in 1..attempts {
@@ -31,10 +37,15 @@ pub fn propose(scores: Scores) -> List<Size> {
 
   deal_unwanted(scores, edit holders)
 
-  // The claims rest on this step alone, so the ones above are free to change.
+  // The claims rest on the steps from here on, so the ones above are free to change.
   settle(scores, edit holders)
   prove keeps_promise(scores, holders) by { settled_keeps_promise(scores, holders) }
-  holders
+  loop {
+    invariant is_division(scores, holders)
+    invariant keeps_promise(scores, holders) and wastes_nothing(scores, holders)
+
+    holders = ease_envy(scores, holders) else return holders
+  }
 }
 
 fn attempt(scores: Scores, seed: Int) -> List<Size> {
@@ -52,7 +63,7 @@ fn attempt(scores: Scores, seed: Int) -> List<Size> {
   }
 }
 
-// Ranks the attempts, the least first: by how many cousins get nothing that they want, then by the
+// Ranks divisions, the least first: by how many cousins get nothing that they want, then by the
 // total envy, and then by the product of the shares' values.
 fn drawbacks(scores: Scores, holders: [Size]) -> (Int, Int, F64) {
   var left_out = 0, total_envy = 0, log_product = 0.0
@@ -66,6 +77,57 @@ fn drawbacks(scores: Scores, holders: [Size]) -> (Int, Int, F64) {
   }
 
   (left_out, total_envy, -log_product)
+}
+
+// Looks for a better division in which an envious cousin takes one lot from the share that they
+// envy, perhaps for one of their own.
+fn ease_envy(scores: Scores, holders: [Size]) -> List<Size>? {
+  proved require is_division(scores, holders)
+  claim if result is some(eased) {
+    is_division(scores, eased) and keeps_promise(scores, eased) and wastes_nothing(scores, eased)
+  }
+
+  current = drawbacks(scores, holders)
+  for lot, holder in holders {
+    for judge in 0..scores.cousin_count {
+      if scores.lots[lot][judge] == 0 { continue }
+      if opinion(scores, holders, judge, holder).envy is :content { continue }
+
+      var taken = copy holders
+      taken[lot] = judge
+      if drawbacks(scores, taken) < current and is_acceptable(scores, taken) { return taken }
+
+      for offered, owner in holders {
+        if owner != judge or scores.lots[offered][holder] == 0 { continue }
+        var swapped = copy taken
+        swapped[offered] = holder
+        if drawbacks(scores, swapped) < current and is_acceptable(scores, swapped) {
+          return swapped
+        }
+      }
+    }
+  }
+
+  none
+}
+
+fn is_acceptable(scores: Scores, holders: [Size]) -> Bool {
+  proved require is_division(scores, holders)
+  claim if result {
+    keeps_promise(scores, holders) and wastes_nothing(scores, holders)
+  }
+
+  for lot, holder in holders {
+    if scores.lots[lot][holder] == 0 and is_wanted(scores, lot) { return false }
+  }
+
+  for judge in 0..scores.cousin_count {
+    for holder in 0..scores.cousin_count {
+      if opinion(scores, holders, judge, holder).envy is :beyond_one_lot(_) { return false }
+    }
+  }
+
+  true
 }
 
 // Each lot that has no points at all goes to whoever has the fewest lots.

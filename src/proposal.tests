@@ -91,3 +91,25 @@ test "the search ends, and a plain model agrees that it keeps the promise" (
   expect worst_envy(scores, holders, removes_one: true) == 0
   expect propose(scores) == holders
 }
+
+fn can_avoid_envy(scores: Scores) -> Bool {
+  count = scores.cousin_count
+  for code in 0..count.pow(scores.lots.size) {
+    holders = List.filled_by(scores.lots.size, lot => Size(code / count.pow(lot) % count))
+    if worst_envy(scores, holders, removes_one: false) == 0 { return true }
+  }
+
+  false
+}
+
+// The search doesn't promise this, but a change that made it much worse should be noticed.
+test "it nearly always avoids envy altogether where that can be done" {
+  var possible = 0, found = 0
+  for seed in 0..100 {
+    scores = random_scores(seed, 3, 6)
+    if can_avoid_envy(scores) { possible += 1 }
+    if worst_envy(scores, propose(scores), removes_one: false) == 0 { found += 1 }
+  }
+
+  expect possible >= 50 and found * 10 >= possible * 9
+}
