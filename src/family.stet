@@ -1,0 +1,198 @@
+// The table itself: the cousins, the keepsakes and everyone's points. Keepsakes are kept inside
+// their lots, so a tied set can only be handled as a whole.
+import unicode
+import ./envy { Points, budget }
+
+pub type Name = Text where is_name(it), "must be one line of text, and not blank"
+
+// A cell of the table: what one cousin has put down for one keepsake.
+pub data Mark { points: Points = 0 }
+
+// It has a mark for each cousin, in their order.
+pub data Keepsake { name: Name, marks: List<Mark> }
+
+// One keepsake, or a tied set of them.
+pub data Lot { keepsakes: List<Keepsake> }
+
+// Where a keepsake is: its lot, and its position in that lot.
+pub data Place { lot: Size, at: Size }
+
+pub type Family { pub readonly cousins: List<Name> = [], pub readonly lots: List<Lot> = [] }
+  claim every lot in @lots { is_complete(lot, @cousins.size) }
+
+  // Nobody spends more than a hundred points.
+  claim every cousin in 0..@cousins.size { total_points(@lots, cousin) <= 100 }
+
+pub type Refusal = name_taken(Text) | over_budget(cousin: Text, most: Int)
+
+pub spec fn is_complete(lot: Lot, cousin_count: Int) -> Bool {
+  lot.keepsakes.size > 0 and every keepsake in lot.keepsakes { keepsake.marks.size == cousin_count }
+}
+
+pub spec fn points_for(keepsake: Keepsake, cousin: Int) -> Int {
+  if keepsake.marks.get(cousin) is some(mark) { mark.points } else { 0 }
+}
+
+pub spec fn lot_points(lot: Lot, cousin: Int) -> Int {
+  claim result >= 0
+
+  lot.keepsakes.sum(keepsake => points_for(keepsake, cousin))
+}
+
+pub spec fn total_points(lots: [Lot], cousin: Int) -> Int {
+  lots.sum(lot => lot_points(lot, cousin))
+}
+
+// Names are printed, so they can't hold anything that a printer or a terminal would act on.
+fn is_name(text: Str) -> Bool {
+  not unicode.trim(text).is_empty() and not text.chars.any(char => char.is_unsafe_to_print())
+}
+
+fn is_same_name(first: Str, second: Str) -> Bool {
+  unicode.name_key(first) == unicode.name_key(second)
+}
+
+pub fn Family.new() -> Family { Family {} }
+
+pub fn Family.has(self, place: Place) -> Bool {
+  place.lot < @lots.size and place.at < @lots[place.lot].keepsakes.size
+}
+
+pub fn Family.keepsake(self, place: Place) -> read Keepsake {
+  require @has(place)
+
+  @lots[place.lot].keepsakes[place.at]
+}
+
+// Returns the place of each keepsake, in the order of the table's rows.
+pub fn Family.places(self) -> List<Place> {
+  var places = List<Place>()
+  for lot in 0..@lots.size {
+    for at in 0..@lots[lot].keepsakes.size { places.push(Place { lot, at }) }
+  }
+
+  places
+}
+
+pub fn Lot.points(self, cousin: Size) -> Int {
+  claim result == lot_points(self, cousin)
+
+  @keepsakes.sum(keepsake => keepsake.marks[cousin].points)
+}
+
+pub fn Family.points_left(self, cousin: Size) -> Int {
+  require cousin < @cousins.size
+  claim result == 100 - total_points(@lots, cousin)
+
+  budget - @lots.sum(lot => lot.points(cousin))
+}
+
+pub fn Family.set_points(edit self, place: Place, cousin: Size, points: Size) {
+  require @has(place), cousin < @cousins.size
+
+  // Points are refused just when they'd take the cousin over a hundred.
+  claim succeeds
+    == (total_points(old @lots, cousin) - points_for((old self).keepsake(place), cousin) + points
+      <= 100)
+  claim if succeeds { points_for(@keepsake(place), cousin) == points }
+  claim if fails { self == old self }
+
+  most = @points_left(cousin) + @keepsake(place).marks[cousin].points
+  if points > most { fail Refusal.over_budget(@cousins[cousin], most) }
+  @lots[place.lot].keepsakes[place.at].marks[cousin].points = Points(points)
+}
+
+// Two cousins with one name couldn't tell their packing lists apart.
+fn Family.check_cousin_name(self, name: Name, except: Size?) {
+  for cousin, taken in @cousins {
+    if except != cousin and is_same_name(name, taken) { fail Refusal.name_taken(taken) }
+  }
+}
+
+pub fn Family.add_cousin(edit self, name: Name) {
+  @check_cousin_name(name, none)
+  @lots = @lots.map(lot => lot.with_new_column(@cousins.size))
+  @cousins.push(name)
+}
+
+fn Lot.with_new_column(self, column: Size) -> Lot {
+  proved require is_complete(self, column)
+  claim is_complete(result, column + 1) and lot_points(result, column) == 0
+  claim every cousin in 0..column { lot_points(result, cousin) == lot_points(self, cousin) }
+
+  Lot {
+    ..self,
+    keepsakes: @keepsakes.map(keepsake => Keepsake {
+      ..keepsake,
+      marks: keepsake.marks + [Mark {}],
+    }),
+  }
+}
+
+pub fn Family.rename_cousin(edit self, cousin: Size, name: Name) {
+  require cousin < @cousins.size
+
+  @check_cousin_name(name, cousin)
+  @cousins[cousin] = name
+}
+
+pub fn Family.remove_cousin(edit self, cousin: Size) {
+  require cousin < @cousins.size
+
+  // The others keep their own points.
+  claim every other in 0..cousin { total_points(@lots, other) == total_points(old @lots, other) }
+  claim every other in cousin..@cousins.size {
+    total_points(@lots, other) == total_points(old @lots, other + 1)
+  }
+
+  @lots = @lots.map(lot => lot.without_column(cousin, @cousins.size))
+  @cousins.remove(cousin)
+}
+
+fn Lot.without_column(self, column: Size, count: Size) -> Lot {
+  proved require is_complete(self, count) and column < count
+  claim is_complete(result, count - 1)
+  claim every cousin in 0..column { lot_points(result, cousin) == lot_points(self, cousin) }
+  claim every cousin in column..count - 1 {
+    lot_points(result, cousin) == lot_points(self, cousin + 1)
+  }
+
+  Lot {
+    ..self,
+    keepsakes: @keepsakes.map(keepsake => Keepsake {
+      ..keepsake,
+      marks: keepsake.marks[..column] + keepsake.marks[column + 1..],
+    }),
+  }
+}
+
+// Nor could whoever packs tell two keepsakes apart.
+fn Family.check_keepsake_name(self, name: Name, except: Place?) {
+  for place in @places() {
+    taken = @keepsake(place).name
+    if except != place and is_same_name(name, taken) { fail Refusal.name_taken(taken) }
+  }
+}
+
+// Adds it at the end of the table, as a lot of its own.
+pub fn Family.add_keepsake(edit self, name: Name) {
+  @check_keepsake_name(name, none)
+  @lots.push(Lot { keepsakes: [Keepsake { name, marks: List.filled(@cousins.size, Mark {}) }] })
+}
+
+pub fn Family.rename_keepsake(edit self, place: Place, name: Name) {
+  require @has(place)
+
+  @check_keepsake_name(name, place)
+  @lots[place.lot].keepsakes[place.at].name = name
+}
+
+pub fn Family.remove_keepsake(edit self, place: Place) {
+  require @has(place)
+
+  if @lots[place.lot].keepsakes.size == 1 {
+    @lots.remove(place.lot)
+  } else {
+    @lots[place.lot].keepsakes.remove(place.at)
+  }
+}

@@ -1,0 +1,68 @@
+const album = Place { lot: 0, at: 0 }
+const portrait = Place { lot: 1, at: 0 }
+const photo = Place { lot: 2, at: 0 }
+
+// Three cousins and three keepsakes, with no points yet.
+fn new_family() -> Family {
+  var family = Family.new()
+  family.add_cousin("Ada")
+  for name in ["Album", "Portrait", "Photo"] { family.add_keepsake(name) }
+  for name in ["Ben", "Cleo"] { family.add_cousin(name) }
+  family
+}
+
+test "a cousin can spend a hundred points, and no more" {
+  var family = new_family()
+  family.set_points(album, 0, 70)
+  expect family.set_points(portrait, 0, 31) fails :over_budget("Ada", 30)
+  family.set_points(portrait, 0, 30)
+  expect family.points_left(0) == 0 and family.points_left(1) == 100
+}
+
+test "points that are replaced can be spent again" {
+  var family = new_family()
+  family.set_points(album, 0, 100)
+  family.set_points(album, 0, 90)
+  expect family.points_left(0) == 10
+  expect family.set_points(album, 0, 101) fails :over_budget("Ada", 100)
+}
+
+test "removing a keepsake gives its points back" {
+  var family = new_family()
+  family.set_points(portrait, 1, 60)
+  family.remove_keepsake(portrait)
+  expect family.points_left(1) == 100
+  expect family.places().map(place => family.keepsake(place).name) == ["Album", "Photo"]
+}
+
+test "removing a cousin leaves the others their points" {
+  var family = new_family()
+  for cousin in 0..3 { family.set_points(photo, cousin, 10 + cousin) }
+  family.remove_cousin(1)
+  expect family.cousins == ["Ada", "Cleo"]
+  expect family.keepsake(photo).marks.map(mark => mark.points) == [10, 12]
+}
+
+test "no two cousins or keepsakes have one name" {
+  var family = new_family()
+  expect family.add_cousin("ADA") fails :name_taken("Ada")
+  expect family.rename_cousin(1, "cleo") fails :name_taken("Cleo")
+  expect family.add_keepsake("album") fails :name_taken("Album")
+  expect family.rename_keepsake(photo, "Portrait") fails :name_taken("Portrait")
+  expect family == new_family()
+}
+
+test "a name can be respelled" {
+  var family = new_family()
+  family.rename_cousin(0, "ADA")
+  family.rename_keepsake(album, "ALBUM")
+  expect family.cousins[0] == "ADA" and family.keepsake(album).name == "ALBUM"
+}
+
+test is_name {
+  "Zoë's album" => true
+  ""            => false
+  " \u{3000}"   => false
+  "two\nlines"  => false
+  "\x1b[2J"     => false
+}
