@@ -196,3 +196,22 @@ pub fn Family.remove_keepsake(edit self, place: Place) {
     @lots[place.lot].keepsakes.remove(place.at)
   }
 }
+
+// Moves all of the lot `joining` to the end of the lot `host`, and returns where that set now is.
+pub fn Family.tie(edit self, host: Size, joining: Size) -> Size {
+  require host < @lots.size, joining < @lots.size, host != joining
+  claim @lots.size == old @lots.size - 1 and result < @lots.size
+  claim @lots[result].keepsakes == (old @lots)[host].keepsakes + (old @lots)[joining].keepsakes
+
+  @lots[host].keepsakes.extend(copy @lots[joining].keepsakes)
+  @lots.remove(joining)
+  if joining < host { host - 1 } else { host }
+}
+
+// Takes a keepsake out of its set, and makes it a lot of its own just below.
+pub fn Family.untie(edit self, place: Place) {
+  require @has(place), @lots[place.lot].keepsakes.size > 1
+
+  keepsake = @lots[place.lot].keepsakes.remove(place.at)
+  @lots.insert(place.lot + 1, Lot { keepsakes: [keepsake] })
+}

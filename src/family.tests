@@ -66,3 +66,31 @@ test is_name {
   "two\nlines"  => false
   "\x1b[2J"     => false
 }
+
+fn lot_names(family: Family) -> List<Text> {
+  family.lots.map(lot => lot.keepsakes.map(keepsake => keepsake.name).join("+"))
+}
+
+test "a tied set is one lot, which is worth all of its points" {
+  var family = new_family()
+  family.set_points(album, 0, 20)
+  family.set_points(photo, 0, 5)
+  expect family.tie(2, 0) == 1
+  expect lot_names(family) == ["Portrait", "Photo+Album"]
+  expect family.lots[1].points(0) == 25 and family.points_left(0) == 75
+}
+
+test "sets can be tied to each other, and untied a keepsake at a time" {
+  var family = new_family()
+  _ = family.tie(1, 2)
+  expect family.tie(0, 1) == 0 and lot_names(family) == ["Album+Portrait+Photo"]
+  family.untie(Place { lot: 0, at: 1 })
+  expect lot_names(family) == ["Album+Photo", "Portrait"]
+}
+
+test "removing a keepsake leaves the rest of its set" {
+  var family = new_family()
+  _ = family.tie(0, 1)
+  family.remove_keepsake(album)
+  expect lot_names(family) == ["Portrait", "Photo"]
+}
