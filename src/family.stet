@@ -1,7 +1,10 @@
-// The table itself: the cousins, the keepsakes and everyone's points. Keepsakes are kept inside
-// their lots, so a tied set can only be handled as a whole.
+// The table itself: the cousins, the keepsakes, everyone's points and who gets what. Keepsakes are
+// kept inside their lots, and only a lot has a holder, so a tied set can't be separated.
 import unicode
-import ./envy { Points, budget }
+import ./envy {
+  Opinion, Points, Scores, budget, is_division, is_fair_to, keeps_promise, score, worth,
+}
+import ./proposal
 
 pub type Name = Text where is_name(it), "must be one line of text, and not blank"
 
@@ -11,8 +14,8 @@ pub data Mark { points: Points = 0 }
 // It has a mark for each cousin, in their order.
 pub data Keepsake { name: Name, marks: List<Mark> }
 
-// One keepsake, or a tied set of them.
-pub data Lot { keepsakes: List<Keepsake> }
+// One keepsake, or a tied set of them. The holder is the cousin who gets the originals.
+pub data Lot { keepsakes: List<Keepsake>, holder: Size? = none }
 
 // Where a keepsake is: its lot, and its position in that lot.
 pub data Place { lot: Size, at: Size }
@@ -23,7 +26,15 @@ pub type Family { pub readonly cousins: List<Name> = [], pub readonly lots: List
   // Nobody spends more than a hundred points.
   claim every cousin in 0..@cousins.size { total_points(@lots, cousin) <= 100 }
 
-pub type Refusal = name_taken(Text) | over_budget(cousin: Text, most: Int)
+  // Either nothing has been divided yet, or every lot goes to exactly one of the cousins.
+  claim (every lot in @lots { lot.holder is none })
+    or every lot in @lots { lot.holder is some(holder) and holder < @cousins.size }
+
+pub type Refusal =
+  | name_taken(Text)
+  | over_budget(cousin: Text, most: Int)
+  | no_cousins
+  | points_unspent(cousin: Text, left: Int)
 
 pub spec fn is_complete(lot: Lot, cousin_count: Int) -> Bool {
   lot.keepsakes.size > 0 and every keepsake in lot.keepsakes { keepsake.marks.size == cousin_count }
@@ -118,6 +129,7 @@ pub fn Family.add_cousin(edit self, name: Name) {
 fn Lot.with_new_column(self, column: Size) -> Lot {
   proved require is_complete(self, column)
   claim is_complete(result, column + 1) and lot_points(result, column) == 0
+  claim result.holder == @holder
   claim every cousin in 0..column { lot_points(result, cousin) == lot_points(self, cousin) }
 
   Lot {
@@ -136,6 +148,7 @@ pub fn Family.rename_cousin(edit self, cousin: Size, name: Name) {
   @cousins[cousin] = name
 }
 
+// Their lots would have nobody to go to, so this sets the division aside.
 pub fn Family.remove_cousin(edit self, cousin: Size) {
   require cousin < @cousins.size
 
@@ -151,14 +164,13 @@ pub fn Family.remove_cousin(edit self, cousin: Size) {
 
 fn Lot.without_column(self, column: Size, count: Size) -> Lot {
   proved require is_complete(self, count) and column < count
-  claim is_complete(result, count - 1)
+  claim is_complete(result, count - 1) and result.holder is none
   claim every cousin in 0..column { lot_points(result, cousin) == lot_points(self, cousin) }
   claim every cousin in column..count - 1 {
     lot_points(result, cousin) == lot_points(self, cousin + 1)
   }
 
   Lot {
-    ..self,
     keepsakes: @keepsakes.map(keepsake => Keepsake {
       ..keepsake,
       marks: keepsake.marks[..column] + keepsake.marks[column + 1..],
@@ -174,10 +186,14 @@ fn Family.check_keepsake_name(self, name: Name, except: Place?) {
   }
 }
 
-// Adds it at the end of the table, as a lot of its own.
+// Adds it at the end of the table, as a lot of its own. If the rest are already divided, it goes to
+// whoever has the fewest lots, as any lot with no points would.
 pub fn Family.add_keepsake(edit self, name: Name) {
   @check_keepsake_name(name, none)
-  @lots.push(Lot { keepsakes: [Keepsake { name, marks: List.filled(@cousins.size, Mark {}) }] })
+  keepsake = Keepsake { name, marks: List.filled(@cousins.size, Mark {}) }
+  counts = List.filled_by(@cousins.size, cousin => @lots.count(lot => lot.holder == cousin))
+  holder = if @is_divided() { counts.find_min_by(count => count) } else { none }
+  @lots.push(Lot { keepsakes: [keepsake], holder })
 }
 
 pub fn Family.rename_keepsake(edit self, place: Place, name: Name) {
@@ -198,6 +214,7 @@ pub fn Family.remove_keepsake(edit self, place: Place) {
 }
 
 // Moves all of the lot `joining` to the end of the lot `host`, and returns where that set now is.
+// It goes to the host's holder.
 pub fn Family.tie(edit self, host: Size, joining: Size) -> Size {
   require host < @lots.size, joining < @lots.size, host != joining
   claim @lots.size == old @lots.size - 1 and result < @lots.size
@@ -213,5 +230,93 @@ pub fn Family.untie(edit self, place: Place) {
   require @has(place), @lots[place.lot].keepsakes.size > 1
 
   keepsake = @lots[place.lot].keepsakes.remove(place.at)
-  @lots.insert(place.lot + 1, Lot { keepsakes: [keepsake] })
+  @lots.insert(place.lot + 1, Lot { keepsakes: [keepsake], holder: @lots[place.lot].holder })
+}
+
+pub fn Family.is_divided(self) -> Bool { @lots.size > 0 and @lots[0].holder is not none }
+
+// A lot is worth the points of all its keepsakes.
+pub fn Family.scores(self) -> Scores {
+  claim result.cousin_count == @cousins.size and result.lots.size == @lots.size
+  claim every lot in 0..@lots.size {
+    every cousin in 0..@cousins.size { result.lots[lot][cousin] == lot_points(@lots[lot], cousin) }
+  }
+
+  cousin_count = @cousins.size
+  lots = @lots.map(lot => List.filled_by(cousin_count, cousin => Points(lot.points(cousin))))
+  Scores { cousin_count, lots }
+}
+
+pub fn Family.holders(self) -> List<Size> {
+  require @is_divided()
+  claim result.size == @lots.size
+  claim every lot in 0..@lots.size { @lots[lot].holder == result[lot] }
+
+  @lots.map(lot => lot.holder else panic("every lot has a holder"))
+}
+
+pub spec fn has_same_keepsakes(before: [Lot], after: [Lot]) -> Bool {
+  before.size == after.size
+    and every lot in 0..before.size { before[lot].keepsakes == after[lot].keepsakes }
+}
+
+// Replaces any division with the program's own proposal.
+pub fn Family.divide(edit self) {
+  claim succeeds
+    == (@cousins.size > 0
+      and every cousin in 0..@cousins.size { total_points(@lots, cousin) == 100 })
+  claim if succeeds {
+    @is_divided() and keeps_promise((old self).scores(), @holders())
+  }
+
+  claim if succeeds { proposal.wastes_nothing((old self).scores(), @holders()) }
+  claim @cousins == old @cousins and has_same_keepsakes(old @lots, @lots)
+
+  if @cousins.is_empty() { fail Refusal.no_cousins }
+  for cousin, name in @cousins {
+    left = @points_left(cousin)
+    if left > 0 { fail Refusal.points_unspent(name, left) }
+  }
+
+  holders = proposal.propose(@scores())
+  @lots = List.filled_by(@lots.size, lot => Lot { ..@lots[lot], holder: holders[lot] })
+}
+
+// Hands a whole lot to a cousin, even if that breaks the promise.
+pub fn Family.give(edit self, lot: Size, cousin: Size) {
+  require @is_divided(), lot < @lots.size, cousin < @cousins.size
+  claim @lots == (old @lots).with_item_at(lot, Lot { ..(old @lots)[lot], holder: cousin })
+
+  @lots[lot].holder = cousin
+}
+
+// Exchanges the holders of two whole lots, even if that breaks the promise.
+pub fn Family.swap(edit self, first: Size, second: Size) {
+  require first < @lots.size, second < @lots.size
+  claim has_same_keepsakes(old @lots, @lots)
+  claim every lot in 0..@lots.size {
+    source = if lot == first { second } else if lot == second { first } else { lot }
+    @lots[lot].holder == (old @lots)[source].holder
+  }
+
+  (@lots[first].holder, @lots[second].holder) = (@lots[second].holder, @lots[first].holder)
+}
+
+// Returns how each cousin sees each share, as `result[judge][holder]`.
+pub fn Family.opinions(self) -> List<List<Opinion>> {
+  require @is_divided()
+  claim result.size == @cousins.size
+  claim every judge in 0..@cousins.size {
+    result[judge].size == @cousins.size and every holder in 0..@cousins.size {
+      result[judge][holder].theirs == worth(@scores(), @holders(), judge, holder)
+        and (result[judge][holder].envy is :beyond_one_lot(_))
+          == not is_fair_to(@scores(), @holders(), judge, holder)
+    }
+  }
+
+  (scores, holders, count) = (@scores(), @holders(), @cousins.size)
+  List.filled_by(
+    count,
+    judge => List.filled_by(count, holder => envy.opinion(scores, holders, judge, holder)),
+  )
 }

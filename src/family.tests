@@ -94,3 +94,61 @@ test "removing a keepsake leaves the rest of its set" {
   family.remove_keepsake(album)
   expect lot_names(family) == ["Portrait", "Photo"]
 }
+
+// Ada gets the album, Ben the portrait and Cleo the photo.
+fn divided_family() -> Family {
+  var family = new_family()
+  for cousin in 0..3 {
+    for lot in 0..3 {
+      family.set_points(Place { lot, at: 0 }, cousin, if lot == cousin { 60 } else { 20 })
+    }
+  }
+
+  family.divide()
+  family
+}
+
+test "nothing is proposed until everyone has spent their points" {
+  var nobody = Family.new(), family = new_family()
+  expect nobody.divide() fails :no_cousins
+  family.set_points(album, 0, 100)
+  family.set_points(album, 1, 99)
+  expect family.divide() fails :points_unspent("Ben", 1)
+  expect not family.is_divided()
+}
+
+test "a tied set goes to one cousin, though two want its parts" {
+  var family = divided_family()
+  expect family.holders() == [0, 1, 2]
+  _ = family.tie(0, 1)
+  family.divide()
+  expect lot_names(family) == ["Album+Portrait", "Photo"]
+  expect family.holders() == [0, 2] or family.holders() == [1, 2]
+}
+
+test "hand swaps are allowed, and are judged" {
+  var family = divided_family()
+  family.swap(0, 1)
+  expect family.holders() == [1, 0, 2]
+  expect family.opinions()[0][1] == Opinion { own: 20, theirs: 60, envy: :within_one_lot(0) }
+  family.give(1, 1)
+  expect family.opinions()[0][1] == Opinion { own: 0, theirs: 80, envy: :beyond_one_lot(0) }
+}
+
+test "a division outlasts changes to the lots" {
+  var family = divided_family()
+  _ = family.tie(2, 1)
+  expect family.holders() == [0, 2]
+  family.add_keepsake("Locket")
+  expect family.holders() == [0, 2, 1]
+  family.untie(Place { lot: 1, at: 0 })
+  family.remove_keepsake(album)
+  family.add_cousin("Dev")
+  expect family.holders() == [2, 2, 1]
+}
+
+test "removing a cousin sets the division aside" {
+  var family = divided_family()
+  family.remove_cousin(0)
+  expect family.lots.all(lot => lot.holder is none)
+}
