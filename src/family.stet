@@ -1,5 +1,6 @@
 // The table itself: the cousins, the keepsakes, everyone's points and who gets what. Keepsakes are
 // kept inside their lots, and only a lot has a holder, so a tied set can't be separated.
+import json { Json }
 import unicode
 import ./envy {
   Opinion, Points, Scores, budget, is_division, is_fair_to, keeps_promise, score, worth,
@@ -24,11 +25,14 @@ pub type Family { pub readonly cousins: List<Name> = [], pub readonly lots: List
   claim every lot in @lots { is_complete(lot, @cousins.size) }
 
   // Nobody spends more than a hundred points.
+  // allow(slow-guard): it visits each cell of the table once.
   claim every cousin in 0..@cousins.size { total_points(@lots, cousin) <= 100 }
 
   // Either nothing has been divided yet, or every lot goes to exactly one of the cousins.
   claim (every lot in @lots { lot.holder is none })
     or every lot in @lots { lot.holder is some(holder) and holder < @cousins.size }
+
+pub Family is Json { is_saved = true }
 
 pub type Refusal =
   | name_taken(Text)

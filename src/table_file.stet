@@ -1,0 +1,38 @@
+// The file that holds a table between runs.
+import io
+import json
+import ./family { Family }
+
+// `known` is what this run last saw in the file, or none if it wasn't there. A save that fails may
+// still have been written, so `attempted` counts as this run's own too.
+pub type TableFile { path: Path, known: List<u8>?, attempted: List<u8>? = none }
+
+// A file that isn't there is an empty table. Any other that can't be read is a failure, so that it
+// isn't saved over.
+pub fn open(path: Path) -> (TableFile, Family) {
+  contents = io.read(path) catch io.Error { reason: :missing, .. } {
+    return (TableFile { path, known: none }, Family.new())
+  }
+
+  family = json.decode_saved<Family>(contents)
+  (TableFile { path, known: contents }, family)
+}
+
+pub data ChangedElsewhere {}
+
+ChangedElsewhere is Shown {
+  fn text(self) -> LogLine { "something else has changed the file" }
+}
+
+// Fails rather than overwrite what an editor or another run has put there.
+pub fn TableFile.save(edit self, family: Family) {
+  contents = (json.pretty(json.encode(family)) + "\n").into_bytes()
+  io.update(@path, wait: 2s, found => {
+    if found is some(bytes) and @known != bytes and @attempted != bytes { fail ChangedElsewhere {} }
+    @known = found
+    @attempted = contents
+    contents
+  })
+
+  @known = @attempted.take()
+}

@@ -1,0 +1,73 @@
+import system { FakeDisk }
+import ./family { Place }
+
+with Fs, Disk, FileInfo, FileControl = FakeDisk.new()
+
+const sample = `
+  {"cousins": ["Ada", "Ben"], "lots": [
+  {"keepsakes": [{"name": "Album", "marks": [{"points": 60}, {"points": 10}]},
+                 {"name": "Portrait", "marks": [{"points": 0}, {"points": 20}]}], "holder": 0},
+  {"keepsakes": [{"name": "Photo", "marks": [{"points": 40}, {"points": 70}]}], "holder": 1}]}
+  `
+
+fn open_with(contents: Str) -> (TableFile, Family) {
+  Fs.files["family.json"] = copy contents.bytes
+  open("family.json")
+}
+
+test "a missing file is an empty table, and is made by the first save" {
+  var (file, family) = open("family.json")
+  expect family == Family.new() and not Fs.files.has("family.json")
+  family.add_cousin("Ada")
+  file.save(family)
+  expect open("family.json").1 == family
+}
+
+test "points, ties and holders are read back as they were saved" {
+  var (file, family) = open_with(sample)
+  expect family.holders() == [0, 1] and family.lots[0].points(1) == 30
+  family.swap(0, 1)
+  file.save(family)
+  family.set_points(Place { lot: 1, at: 0 }, 0, 5)
+  file.save(family)
+  expect open("family.json").1 == family
+}
+
+test "a file that breaks a rule is refused" {
+  (right, wrong) = each(
+    (`"points": 40`, `"points": 41`),
+    (`"points": 40`, `"points": -1`),
+    (`"holder": 1`, `"holder": 2`),
+    (`, "holder": 1`, ""),
+    (`, {"points": 70}`, ""),
+    (`{"name": "Photo", "marks": [{"points": 40}, {"points": 70}]}`, ""),
+    (`"Photo"`, `"\u001b[2J"`),
+    (`"holder": 1`, `"holder": 1, "note": "fragile"`),
+    (sample, ""),
+  )
+  expect open_with(sample.replace(right, wrong)) fails json.Error { .. }
+}
+
+test "two runs don't save over each other" {
+  var (first, family) = open_with(sample)
+  var (second, other) = open("family.json")
+  family.add_cousin("Cleo")
+  other.add_cousin("Dev")
+  first.save(family)
+  expect second.save(other) fails ChangedElsewhere {}
+  expect open("family.json").1 == family
+}
+
+test "after a save fails at any step, the file is whole and the next save works" {
+  var (file, family) = open_with(sample)
+  before = copy family
+  family.add_cousin("Cleo")
+  Fs.failing_changes = [each(0..8)]
+  file.save(family) catch io.Error(_) {}
+  Fs.failing_changes = []
+  expect open("family.json").1 == before or open("family.json").1 == family
+
+  family.add_cousin("Dev")
+  file.save(family)
+  expect open("family.json").1 == family
+}
