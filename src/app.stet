@@ -4,6 +4,9 @@ import unicode
 import ./family { Family, Name, Place, Refusal }
 import ./wording
 
+// A hundred has three digits.
+const max_digits = 3
+
 // What a name is being asked for.
 pub table Question | title: Str {
   new_keepsake     | "Add keepsakes"
@@ -14,14 +17,20 @@ pub table Question | title: Str {
 
 pub data Notice { text: Text = "", is_warning: Bool = false }
 
+// The table and the cursor as they were before a change.
+data Step { family: Family, row: Size, column: Size }
+
 pub type App {
   pub readonly family: Family,
   // The cursor, which is on a keepsake and a cousin whenever the table has any.
   pub readonly row: Size = 0,
   pub readonly column: Size = 0,
+  // Digits that have been typed into the cell, and not yet entered.
+  pub readonly digits: Text = "",
   pub readonly question: Question? = none,
   pub answer: Text = "",
   pub notice: Notice = Notice {},
+  past: List<Frozen<Step>> = [],
 }
 
 pub fn App.new(take family: Family) -> App { App { family } }
@@ -50,9 +59,65 @@ fn App.change(edit self, apply: fn(edit Family) fails Refusal) -> Bool {
     return false
   }
 
-  @family = changed
-  @move_by(0, 0)
+  if changed == @family { return true }
+  @past.push(Frozen.of(Step { family: @family, row: @row, column: @column }))
+  @adopt(changed)
   true
+}
+
+fn App.adopt(edit self, take family: Family) {
+  @family = family
+  @move_by(0, 0)
+}
+
+pub fn App.undo(edit self) {
+  step = @past.pop() else return @warn("There's nothing to undo.")
+  (@row, @column) = (step.row, step.column)
+  @adopt(step.family)
+  @tell("Undone.")
+}
+
+pub fn App.type_digit(edit self, digit: Char) {
+  if @place() is none or @cousin() is none { return @warn("Add a cousin and a keepsake first.") }
+  if @digits == "0" { @digits.clear() }
+  if @digits.size < max_digits { @digits.push_char(digit) }
+}
+
+pub fn App.cancel(edit self) { @digits.clear() }
+
+// Puts any digits that were typed into the cell, and returns false if they were refused.
+pub fn App.enter_digits(edit self) -> Bool {
+  if @digits.is_empty() { return true }
+  points = replace(edit @digits, "").to_int() else panic("only digits are typed")
+  @set_points(points)
+}
+
+// Takes back a digit that was typed, or else clears the cell.
+pub fn App.erase(edit self) {
+  if @digits.pop() is none { _ = @set_points(0) }
+}
+
+pub fn App.nudge_points(edit self, step: Int) {
+  mark = @family.keepsake(@place() else return).marks[@cousin() else return]
+  if mark.points + step >= 0 { _ = @set_points(mark.points + step) }
+}
+
+fn App.set_points(edit self, points: Size) -> Bool {
+  place = @place() else return false
+  cousin = @cousin() else return false
+  @change((edit family) => family.set_points(place, cousin, points))
+}
+
+pub fn App.remove_keepsake(edit self) {
+  place = @place() else return
+  @tell("Removed {@family.keepsake(place).name}. Press u to undo that.")
+  _ = @change((edit family) => family.remove_keepsake(place))
+}
+
+pub fn App.remove_cousin(edit self) {
+  cousin = @cousin() else return
+  @tell("Removed {@family.cousins[cousin]}. Press u to undo that.")
+  _ = @change((edit family) => family.remove_cousin(cousin))
 }
 
 pub fn App.ask(edit self, question: Question) {

@@ -93,8 +93,9 @@ fn draw_keepsake(
   columns.put_label(edit frame, line, "  {keepsake.name}", Style { bold: row == state.row })
   for cousin in columns.first..columns.end {
     points = keepsake.marks[cousin].points
-    text = if points == 0 { "· " } else { "{points} " }
     is_cursor = row == state.row and cousin == state.column
+    is_typing = is_cursor and not state.digits.is_empty()
+    text = if is_typing { "{state.digits}_" } else if points == 0 { "· " } else { "{points} " }
     columns.put_cell(edit frame, line, cousin, text, Style { reverse: is_cursor })
   }
 }

@@ -11,6 +11,11 @@ table Command     | key: Char | help: Str {
   add_keepsakes   | 'a'       | "add keepsakes"
   rename_cousin   | 'R'       | "rename this cousin"
   rename_keepsake | 'r'       | "rename this keepsake"
+  remove_cousin   | 'X'       | "remove this cousin"
+  remove_keepsake | 'x'       | "remove this keepsake"
+  add_point       | '+'       | "add a point"
+  take_point      | '-'       | "take a point off"
+  undo            | 'u'       | "undo"
   quit            | 'q'       | "quit"
 }
 
@@ -24,33 +29,51 @@ pub fn show(edit state: App) {
 fn table_page(edit state: App) {
   ui.canvas((edit frame) => grid.draw(edit frame, state))
   if state.question is none { notice(state) }
-  ui.label("A add cousins  a add keepsakes  q quit", style: Style { dim: true })
+  ui.label("A add cousins  a add keepsakes  0-9 points  u undo  q quit", style: Style { dim: true })
 
-  if pressed_move(state) is some((rows, columns)) {
-    state.tell("")
-    state.move_by(rows, columns)
+  table_keys(edit state)
+}
+
+fn table_keys(edit state: App) {
+  for digit in "0123456789".chars {
+    if is_pressed(edit state, :char(digit)) { state.type_digit(digit) }
+  }
+
+  if is_pressed(edit state, :backspace) or is_pressed(edit state, :delete) { state.erase() }
+  if is_pressed(edit state, :escape) { state.cancel() }
+
+  // Any other key enters the digits first, and does nothing more if they're refused.
+  for (key, rows, columns) in moves(state) {
+    if is_pressed(edit state, key) and state.enter_digits() { state.move_by(rows, columns) }
   }
 
   for command in Command.all {
-    if ui.is_pressed(:char(command.key)) {
-      state.tell("")
+    if is_pressed(edit state, :char(command.key)) and state.enter_digits() {
       perform(edit state, command)
     }
   }
 }
 
-// Returns how many rows and columns a key has asked the cursor to move.
-fn pressed_move(state: App) -> (Int, Int)? {
-  var move: (Int, Int)? = none
-  if ui.is_pressed(:up) { move = (-1, 0) }
-  if ui.is_pressed(:down) { move = (1, 0) }
-  if ui.is_pressed(:left) { move = (0, -1) }
-  if ui.is_pressed(:right) { move = (0, 1) }
-  if ui.is_pressed(:page_up) { move = (-page_rows, 0) }
-  if ui.is_pressed(:page_down) { move = (page_rows, 0) }
-  if ui.is_pressed(:home) { move = (-state.row, 0) }
-  if ui.is_pressed(:end) { move = (state.family.places().size, 0) }
-  move
+// A notice lasts until the next key.
+fn is_pressed(edit state: App, key: tui.Key) -> Bool {
+  if not ui.is_pressed(key) { return false }
+  state.tell("")
+  true
+}
+
+// Returns the keys that move the cursor, each with its rows and columns.
+fn moves(state: App) -> List<(tui.Key, Int, Int)> {
+  [
+    (:up, -1, 0),
+    (:down, 1, 0),
+    (:enter, 1, 0),
+    (:left, 0, -1),
+    (:right, 0, 1),
+    (:page_up, -page_rows, 0),
+    (:page_down, page_rows, 0),
+    (:home, -state.row, 0),
+    (:end, state.family.places().size, 0),
+  ]
 }
 
 fn perform(edit state: App, command: Command) {
@@ -59,6 +82,11 @@ fn perform(edit state: App, command: Command) {
     :add_keepsakes => state.ask(:new_keepsake)
     :rename_cousin => state.ask(:cousin_name)
     :rename_keepsake => state.ask(:keepsake_name)
+    :remove_cousin => state.remove_cousin()
+    :remove_keepsake => state.remove_keepsake()
+    :add_point => state.nudge_points(1)
+    :take_point => state.nudge_points(-1)
+    :undo => state.undo()
     :quit => ui.quit()
   }
 }

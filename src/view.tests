@@ -69,3 +69,40 @@ test "a table that's larger than the screen scrolls both ways" {
   scrolled = terminal.press(home + left.repeat(11))
   expect scrolled.contains("›") and not scrolled.contains("C12") and scrolled.contains("Photo 1 ")
 }
+
+test "points are entered by Enter or by moving away" {
+  var terminal = with_names()
+  expect terminal.press("40").contains("Album 40_ ·")
+  screen = terminal.press("\r25{right}007\r")
+  expect screen.contains("Album 40 ·\nPortrait 25 7\n")
+  expect screen.contains("Points left to spend 35 93")
+}
+
+test "too many points are refused, and the cell and the cursor stay as they were" {
+  var terminal = with_names()
+  screen = terminal.press("70\r10\r{up}45\r")
+  expect screen.contains("Ada has only 30 points to put here.") and screen.contains("Portrait 10 ·")
+  expect terminal.state.row == 1
+  expect not terminal.press(down).contains("has only")
+}
+
+test "points can be nudged, corrected, canceled and cleared" {
+  var terminal = with_names()
+  expect terminal.press("-+++-").contains("Album 2 ·")
+  expect terminal.press("19\x7f5+").contains("Album 16 ·")
+  expect terminal.press("99{escape}").contains("Album 16 ·")
+  expect terminal.press("\x7f").contains("Album · ·")
+}
+
+test "a removal can be undone, with the points that went with it" {
+  var terminal = with_names()
+  before = terminal.press("40{right}30{left}")
+  expect terminal.press("xX").contains("Keepsakes Ben\nPortrait ·\n")
+  expect terminal.press("uu").replace("Undone.", "") == before
+}
+
+test "undo goes back to the start, and no further" {
+  var terminal = with_names()
+  expect terminal.press("uuuuuuu").contains("nothing to undo")
+  expect terminal.state.family == Family.new()
+}
