@@ -22,6 +22,8 @@ data Step { family: Family, row: Size, column: Size }
 
 pub type App {
   pub readonly family: Family,
+  // This goes up whenever the table changes.
+  pub readonly revision: Int = 0,
   // The cursor, which is on a keepsake and a cousin whenever the table has any.
   pub readonly row: Size = 0,
   pub readonly column: Size = 0,
@@ -67,6 +69,7 @@ fn App.change(edit self, apply: fn(edit Family) fails Refusal) -> Bool {
 
 fn App.adopt(edit self, take family: Family) {
   @family = family
+  @revision += 1
   @move_by(0, 0)
 }
 

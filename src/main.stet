@@ -1,26 +1,56 @@
-// albums
+// albums FILE
 //
-// Shows a screen on the terminal until the user quits.
+// Divides keepsakes among cousins. The table is kept in FILE, and is saved after every change.
 import cli
 import io
 import screen_io { ScreenIo }
 import terminal
 import extra/term_ui as ui
+import extra/tui { Style }
 import ./app { App }
-import ./family { Family }
+import ./table_file { TableFile }
 import ./view
 
-// Divides keepsakes among cousins.
-data Options is cli.Cli {}
+// Divides keepsakes among cousins, and keeps the table in FILE.
+data Options { file: cli.File }
+
+Options is cli.Cli { file as "FILE" }
 
 // How long the program has to finish after a signal such as SIGTERM.
 const time_to_stop = 5s
+const retry_interval = 2s
+
+// `saved_revision` is the app's revision that the file holds.
+type State { app: App, file: TableFile, saved_revision: Int = 0, save_problem: Text? = none }
+
+fn State.save(edit self) {
+  if @saved_revision == @app.revision { return }
+  @file.save(@app.family)
+  @saved_revision = @app.revision
+  @save_problem = none
+}
+
+// Work goes on after a save fails, under a warning, and the save is tried again.
+fn autosave(edit state: State) {
+  has_changed = ui.has_changed("revision", "{state.app.revision}")
+  is_retry_due = state.save_problem is not none and ui.every("retry", retry_interval)
+  if has_changed or is_retry_due {
+    state.save() catch e { state.save_problem = "{e}" }
+  }
+
+  if state.save_problem is some(problem) {
+    ui.text(" Not saved: {problem}", style: Style { color: :red, bold: true })
+  }
+}
 
 // Takes over the terminal, runs the view until it ends, and then puts the terminal back.
-fn run_on_screen(edit app: App) -> ui.Ending {
+fn run_on_screen(edit state: State) -> ui.Ending {
+  // The mouse is left to the terminal, for selecting text.
+  options = ui.Options { uses_mouse: false, uses_alt: false }
   (ending, received) = terminal.full_screen(time_to_stop, screen => with ScreenIo = screen.io() {
-    ui.run(edit app, (edit draft, edit provider) => with ui.View = edit provider {
-      view.show(edit draft)
+    ui.run(edit state, options, (edit draft, edit provider) => with ui.View = edit provider {
+      view.show(edit draft.app)
+      autosave(edit draft)
     })
   })
 
@@ -30,13 +60,21 @@ fn run_on_screen(edit app: App) -> ui.Ending {
 }
 
 fn main() -> u8 {
-  _ = cli.read<Options>("albums") catch e { return cli.report(e) }
-  var app = App.new(Family.new())
-  ending = run_on_screen(edit app) catch e {
+  options = cli.read<Options>("albums") catch e { return cli.report(e) }
+  (file, family) = table_file.open(options.file.path()) catch e {
+    return io.report(1, "albums: can't read a table from {options.file}: {e}")
+  }
+
+  var state = State { app: App.new(family), file }
+  ending = run_on_screen(edit state) catch e {
     return io.report(1, "albums: can't use the terminal: {e}")
   }
 
-  // Save the user's work however it ended, but act on what they chose only after a quit.
+  state.save() catch e {
+    Console.print(table_file.encode(state.app.family))
+    return io.report(1, "albums: can't save the table, so it's printed above: {e}")
+  }
+
   match ending {
     :quit => 0
     :interrupted => 130  // as a shell reports Ctrl-C

@@ -18,6 +18,8 @@ pub fn open(path: Path) -> (TableFile, Family) {
   (TableFile { path, known: contents }, family)
 }
 
+pub fn encode(family: Family) -> Text { json.pretty(json.encode(family)) }
+
 pub data ChangedElsewhere {}
 
 ChangedElsewhere is Shown {
@@ -26,7 +28,7 @@ ChangedElsewhere is Shown {
 
 // Fails rather than overwrite what an editor or another run has put there.
 pub fn TableFile.save(edit self, family: Family) {
-  contents = (json.pretty(json.encode(family)) + "\n").into_bytes()
+  contents = (encode(family) + "\n").into_bytes()
   io.update(@path, wait: 2s, found => {
     if found is some(bytes) and @known != bytes and @attempted != bytes { fail ChangedElsewhere {} }
     @known = found
