@@ -1,6 +1,7 @@
 // The state of the interface, and what the user can do to it. This module knows nothing about the
 // screen or the disk.
 import unicode
+import ./envy { Opinion }
 import ./family { Family, Name, Place, Refusal }
 import ./wording
 
@@ -17,11 +18,22 @@ pub table Question | title: Str {
 
 pub data Notice { text: Text = "", is_warning: Bool = false }
 
+// A key that acts on two lots is pressed once on each. This is the first of them.
+pub type Pick = tying(Size)
+
+pub fn Pick.lot(self) -> Size {
+  match self {
+    :tying(lot) => lot
+  }
+}
+
 // The table and the cursor as they were before a change.
 data Step { family: Family, row: Size, column: Size }
 
 pub type App {
   pub readonly family: Family,
+  // How each cousin sees each share. It's empty until the lots are divided.
+  pub readonly opinions: List<List<Opinion>>,
   // This goes up whenever the table changes.
   pub readonly revision: Int = 0,
   // The cursor, which is on a keepsake and a cousin whenever the table has any.
@@ -29,13 +41,16 @@ pub type App {
   pub readonly column: Size = 0,
   // Digits that have been typed into the cell, and not yet entered.
   pub readonly digits: Text = "",
+  pub readonly pick: Pick? = none,
   pub readonly question: Question? = none,
   pub answer: Text = "",
   pub notice: Notice = Notice {},
   past: List<Frozen<Step>> = [],
 }
+  // The envy that's shown is never out of date.
+  claim @opinions == @family.opinions()
 
-pub fn App.new(take family: Family) -> App { App { family } }
+pub fn App.new(take family: Family) -> App { App { opinions: family.opinions(), family } }
 
 pub fn App.place(self) -> Place? { @family.places().get(@row) }
 
@@ -68,7 +83,9 @@ fn App.change(edit self, apply: fn(edit Family) fails Refusal) -> Bool {
 }
 
 fn App.adopt(edit self, take family: Family) {
+  @opinions = family.opinions()
   @family = family
+  @pick = none
   @revision += 1
   @move_by(0, 0)
 }
@@ -86,7 +103,10 @@ pub fn App.type_digit(edit self, digit: Char) {
   if @digits.size < max_digits { @digits.push_char(digit) }
 }
 
-pub fn App.cancel(edit self) { @digits.clear() }
+pub fn App.cancel(edit self) {
+  @digits.clear()
+  @pick = none
+}
 
 // Puts any digits that were typed into the cell, and returns false if they were refused.
 pub fn App.enter_digits(edit self) -> Bool {
@@ -162,4 +182,40 @@ pub fn App.accept_answer(edit self) {
 
   @answer.clear()
   @tell("Added {name}.")
+}
+
+pub fn App.tie(edit self) {
+  place = @place() else return
+  some(:tying(host)) = @pick else {
+    @pick = :tying(place.lot)
+    return
+  }
+
+  @pick = none
+  if host == place.lot { return @tell("Nothing was tied, since that's the same lot.") }
+
+  var set = host
+  _ = @change((edit family) => set = family.tie(host, place.lot))
+  @row = @family.places().find_last_where(each => each.lot == set) else panic("a lot isn't empty")
+  @tell("Tied into one lot: {wording.lot(@family, set)}.")
+}
+
+pub fn App.untie(edit self) {
+  place = @place() else return
+  name = @family.keepsake(place).name
+  if @family.lots[place.lot].keepsakes.size == 1 { return @warn("{name} isn't in a set.") }
+
+  _ = @change((edit family) => family.untie(place))
+  @row = @family.places().find(Place { lot: place.lot + 1, at: 0 }) else panic("it's just below")
+  @tell("{name} is now a lot of its own.")
+}
+
+pub fn App.propose(edit self) {
+  before = copy @family
+  if not @change((edit family) => family.divide()) { return }
+  if before.is_divided() and before != @family {
+    @tell("This is the program's proposal. Press u to get the last division back.")
+  } else {
+    @tell("This is the program's proposal.")
+  }
 }

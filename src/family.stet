@@ -306,11 +306,11 @@ pub fn Family.swap(edit self, first: Size, second: Size) {
   (@lots[first].holder, @lots[second].holder) = (@lots[second].holder, @lots[first].holder)
 }
 
-// Returns how each cousin sees each share, as `result[judge][holder]`.
+// Returns how each cousin sees each share, as `result[judge][holder]`, or nothing if the lots
+// aren't divided.
 pub fn Family.opinions(self) -> List<List<Opinion>> {
-  require @is_divided()
-  claim result.size == @cousins.size
-  claim every judge in 0..@cousins.size {
+  claim result.size == if @is_divided() { @cousins.size } else { 0 }
+  claim every judge in 0..result.size {
     result[judge].size == @cousins.size and every holder in 0..@cousins.size {
       result[judge][holder].theirs == worth(@scores(), @holders(), judge, holder)
         and (result[judge][holder].envy is :beyond_one_lot(_))
@@ -318,6 +318,7 @@ pub fn Family.opinions(self) -> List<List<Opinion>> {
     }
   }
 
+  if not @is_divided() { return [] }
   (scores, holders, count) = (@scores(), @holders(), @cousins.size)
   List.filled_by(
     count,

@@ -15,6 +15,9 @@ table Command     | key: Char | help: Str {
   remove_keepsake | 'x'       | "remove this keepsake"
   add_point       | '+'       | "add a point"
   take_point      | '-'       | "take a point off"
+  tie             | 't'       | "tie two lots into a set: press it on each"
+  untie           | 'T'       | "take this keepsake out of its set"
+  propose         | 'p'       | "propose a division"
   undo            | 'u'       | "undo"
   quit            | 'q'       | "quit"
 }
@@ -29,7 +32,10 @@ pub fn show(edit state: App) {
 fn table_page(edit state: App) {
   ui.canvas((edit frame) => grid.draw(edit frame, state))
   if state.question is none { notice(state) }
-  ui.label("A add cousins  a add keepsakes  0-9 points  u undo  q quit", style: Style { dim: true })
+  ui.label(
+    "A add cousins  a add keepsakes  0-9 points  t tie  p propose  u undo  q quit",
+    style: Style { dim: true },
+  )
 
   table_keys(edit state)
 }
@@ -86,6 +92,9 @@ fn perform(edit state: App, command: Command) {
     :remove_keepsake => state.remove_keepsake()
     :add_point => state.nudge_points(1)
     :take_point => state.nudge_points(-1)
+    :tie => state.tie()
+    :untie => state.untie()
+    :propose => state.propose()
     :undo => state.undo()
     :quit => ui.quit()
   }

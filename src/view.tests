@@ -106,3 +106,48 @@ test "undo goes back to the start, and no further" {
   expect terminal.press("uuuuuuu").contains("nothing to undo")
   expect terminal.state.family == Family.new()
 }
+
+test "tied keepsakes are drawn together, and can be untied" {
+  var terminal = with_names()
+  expect terminal.press("t{end}t").contains("┌ Album · ·\n└ Photo · ·\nPortrait · ·\n")
+  expect terminal.press("t{end}t").contains("┌ Album · ·\n│ Photo · ·\n└ Locket · ·\nPortrait")
+  expect terminal.press("{home}T").contains("┌ Photo · ·\n└ Locket · ·\nAlbum · ·\n")
+  expect terminal.press("T").contains("Album isn't in a set.")
+}
+
+test "a tie is dropped by Esc, by the same lot, or by a change to the table" {
+  var terminal = with_names()
+  expect terminal.press("tt").contains("Nothing was tied")
+  _ = terminal.press("t{escape}")
+  expect terminal.state.pick is none
+  _ = terminal.press("{end}txt")
+  expect terminal.state.family.lots.size == 3 and terminal.state.pick == :tying(2)
+}
+
+// The program gives Ada the album and the locket, and Ben the portrait and the photo.
+fn with_proposal() -> Terminal {
+  var terminal = with_names()
+  _ = terminal.press("50\r20\r30{home}{right}10\r45\r5\r40{home}{left}p")
+  terminal
+}
+
+test "a proposal waits for everyone's points" {
+  var terminal = with_names()
+  expect terminal.press("100{right}99p").contains("Ben still has 1 point to spend.")
+  expect not terminal.state.family.is_divided()
+}
+
+test "a proposal shows who gets what, and how each cousin values each share" {
+  var terminal = with_proposal()
+  screen = terminal.press("")
+  expect screen.contains(
+    "Album [50] 10 Ada\nPortrait 20 [45] Ben\nLocket [30] 5 Ada\nPhoto · [40] Ben\n"
+  )
+  expect screen.contains("to Ada [80] 20 no envy\nto Ben 15 [85] no envy\n")
+}
+
+test "the division stays when points change, and is judged afresh" {
+  var terminal = with_proposal()
+  expect terminal.press("0\r70\r").contains("to Ada [30] 70* envious")
+  expect terminal.press("p").contains("Press u to get the last division back.")
+}

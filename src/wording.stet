@@ -1,5 +1,5 @@
 // The sentences that the screen shows.
-import ./family { Refusal }
+import ./family { Family, Refusal }
 
 pub fn refusal(reason: Refusal) -> Text {
   match reason {
@@ -11,3 +11,10 @@ pub fn refusal(reason: Refusal) -> Text {
 }
 
 fn points(count: Int) -> Text { count.with_noun("point", "points") }
+
+// A set goes by its first keepsake.
+pub fn lot(family: Family, at: Size) -> Text {
+  keepsakes = family.lots[at].keepsakes
+  if keepsakes.size == 1 { return keepsakes[0].name }
+  "{keepsakes[0].name} (set of {keepsakes.size})"
+}
