@@ -1,6 +1,5 @@
 // The table itself: the cousins, the keepsakes, everyone's points and who gets what. Keepsakes are
 // kept inside their lots, and only a lot has a holder, so a tied set can't be separated.
-import json { Json }
 import unicode
 import ./envy {
   Opinion, Points, Scores, budget, is_division, is_fair_to, keeps_promise, score, worth,
@@ -25,14 +24,11 @@ pub type Family { pub readonly cousins: List<Name> = [], pub readonly lots: List
   claim every lot in @lots { is_complete(lot, @cousins.size) }
 
   // Nobody spends more than a hundred points.
-  // allow(slow-guard): it visits each cell of the table once.
   claim every cousin in 0..@cousins.size { total_points(@lots, cousin) <= 100 }
 
   // Either nothing has been divided yet, or every lot goes to exactly one of the cousins.
   claim (every lot in @lots { lot.holder is none })
     or every lot in @lots { lot.holder is some(holder) and holder < @cousins.size }
-
-pub Family is Json { is_saved = true }
 
 pub type Refusal =
   | name_taken(Text)
@@ -69,6 +65,45 @@ fn is_same_name(first: Str, second: Str) -> Bool {
 
 pub fn Family.new() -> Family { Family {} }
 
+// Why cousins and lots from outside don't make a table.
+pub table Damage | message: LogLine {
+  incomplete_lot | "each lot needs a keepsake, and each keepsake a mark for each cousin"
+  over_budget    | "a cousin has spent more than a hundred points"
+  bad_holder     | "either no lot has a holder, or each has one who is among the cousins"
+  repeated_name  | "two cousins, or two keepsakes, have the same name"
+}
+
+Damage is Shown {
+  fn text(self) -> LogLine { @message }
+}
+
+pub fn Family.restore(take cousins: List<Name>, take lots: List<Lot>) -> Family {
+  claim if succeeds { result.cousins == cousins and result.lots == lots }
+
+  count = cousins.size
+  for lot in lots {
+    is_whole =
+      lot.keepsakes.size > 0 and lot.keepsakes.all(keepsake => keepsake.marks.size == count)
+    if not is_whole { fail Damage.incomplete_lot }
+  }
+
+  for cousin in 0..count {
+    if spent(lots, cousin) > budget { fail Damage.over_budget }
+  }
+
+  is_undivided = lots.all(lot => lot.holder is none)
+  is_divided = lots.all(lot => lot.holder is some(holder) and holder < count)
+  if not is_undivided and not is_divided { fail Damage.bad_holder }
+
+  keepsake_names = lots.flat_map(lot => lot.keepsakes.map(keepsake => keepsake.name))
+  if has_repeat(cousins) or has_repeat(keepsake_names) { fail Damage.repeated_name }
+  Family { cousins, lots }
+}
+
+fn has_repeat(names: [Name]) -> Bool {
+  Set.of(names.map(name => unicode.name_key(name))).size < names.size
+}
+
 pub fn Family.has(self, place: Place) -> Bool {
   place.lot < @lots.size and place.at < @lots[place.lot].keepsakes.size
 }
@@ -99,7 +134,13 @@ pub fn Family.points_left(self, cousin: Size) -> Int {
   require cousin < @cousins.size
   claim result == 100 - total_points(@lots, cousin)
 
-  budget - @lots.sum(lot => lot.points(cousin))
+  budget - spent(@lots, cousin)
+}
+
+fn spent(lots: [Lot], cousin: Size) -> Int {
+  claim result == total_points(lots, cousin)
+
+  lots.sum(lot => lot.points(cousin))
 }
 
 pub fn Family.set_points(edit self, place: Place, cousin: Size, points: Size) {

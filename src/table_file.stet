@@ -1,7 +1,11 @@
 // The file that holds a table between runs.
 import io
-import json
-import ./family { Family }
+import json { Json }
+import ./family { Family, Lot, Name }
+
+// The file may have been edited by hand, so it's read into this record and then checked.
+data Saved { cousins: List<Name>, lots: List<Lot> }
+Saved is Json { is_saved = true }
 
 // `known` is what this run last saw in the file, or none if it wasn't there. A save that fails may
 // still have been written, so `attempted` counts as this run's own too.
@@ -14,11 +18,13 @@ pub fn open(path: Path) -> (TableFile, Family) {
     return (TableFile { path, known: none }, Family.new())
   }
 
-  family = json.decode_saved<Family>(contents)
-  (TableFile { path, known: contents }, family)
+  saved = json.decode_saved<Saved>(contents)
+  (TableFile { path, known: contents }, Family.restore(saved.cousins, saved.lots))
 }
 
-pub fn encode(family: Family) -> Text { json.pretty(json.encode(family)) }
+pub fn encode(family: Family) -> Text {
+  json.pretty(json.encode(Saved { cousins: family.cousins, lots: family.lots }))
+}
 
 pub data ChangedElsewhere {}
 

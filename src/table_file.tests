@@ -1,5 +1,5 @@
 import system { FakeDisk }
-import ./family { Place }
+import ./family { Damage, Place }
 
 with Fs, Disk, FileInfo, FileControl = FakeDisk.new()
 
@@ -33,19 +33,27 @@ test "points, ties and holders are read back as they were saved" {
   expect open("family.json").1 == family
 }
 
-test "a file that breaks a rule is refused" {
+test "a file that's malformed is refused" {
   (right, wrong) = each(
-    (`"points": 40`, `"points": 41`),
     (`"points": 40`, `"points": -1`),
-    (`"holder": 1`, `"holder": 2`),
-    (`, "holder": 1`, ""),
-    (`, {"points": 70}`, ""),
-    (`{"name": "Photo", "marks": [{"points": 40}, {"points": 70}]}`, ""),
     (`"Photo"`, `"\u001b[2J"`),
     (`"holder": 1`, `"holder": 1, "note": "fragile"`),
     (sample, ""),
   )
   expect open_with(sample.replace(right, wrong)) fails json.Error { .. }
+}
+
+fn open_changed(right: Str, wrong: Str) -> Family { open_with(sample.replace(right, wrong)).1 }
+
+test "a file that breaks a rule is refused, with the reason" {
+  photo = `{"name": "Photo", "marks": [{"points": 40}, {"points": 70}]}`
+  expect open_changed(`"points": 40`, `"points": 41`) fails Damage.over_budget
+  expect open_changed(`"holder": 1`, `"holder": 2`) fails Damage.bad_holder
+  expect open_changed(`, "holder": 1`, "") fails Damage.bad_holder
+  expect open_changed(`, {"points": 70}`, "") fails Damage.incomplete_lot
+  expect open_changed(photo, "") fails Damage.incomplete_lot
+  expect open_changed("Ben", "ada") fails Damage.repeated_name
+  expect open_changed("Photo", "Album") fails Damage.repeated_name
 }
 
 test "two runs don't save over each other" {
