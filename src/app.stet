@@ -19,11 +19,11 @@ pub table Question | title: Str {
 pub data Notice { text: Text = "", is_warning: Bool = false }
 
 // A key that acts on two lots is pressed once on each. This is the first of them.
-pub type Pick = tying(Size)
+pub type Pick = tying(Size) | swapping(Size)
 
 pub fn Pick.lot(self) -> Size {
   match self {
-    :tying(lot) => lot
+    :tying(lot) | :swapping(lot) => lot
   }
 }
 
@@ -218,4 +218,32 @@ pub fn App.propose(edit self) {
   } else {
     @tell("This is the program's proposal.")
   }
+}
+
+const not_divided = "Nothing has been divided yet. Press p for a proposal."
+
+// Gives the lot under the cursor to the cousin whose column it's in.
+pub fn App.give(edit self) {
+  if not @family.is_divided() { return @warn(not_divided) }
+  lot = (@place() else return).lot
+  cousin = @cousin() else return
+  _ = @change((edit family) => family.give(lot, cousin))
+  @tell("{wording.destination(@family, lot)}.")
+}
+
+pub fn App.swap(edit self) {
+  if not @family.is_divided() { return @warn(not_divided) }
+  second = (@place() else return).lot
+  some(:swapping(first)) = @pick else {
+    @pick = :swapping(second)
+    return
+  }
+
+  @pick = none
+  if @family.lots[first].holder == @family.lots[second].holder {
+    return @warn("Nothing was swapped, since both go to the same cousin.")
+  }
+
+  _ = @change((edit family) => family.swap(first, second))
+  @tell("{wording.destination(@family, first)}, and {wording.destination(@family, second)}.")
 }

@@ -3,6 +3,7 @@ import extra/term_ui as ui
 import extra/tui { Style }
 import ./app { App, Question }
 import ./grid
+import ./wording
 
 const page_rows = 10
 
@@ -18,6 +19,8 @@ table Command     | key: Char | help: Str {
   tie             | 't'       | "tie two lots into a set: press it on each"
   untie           | 'T'       | "take this keepsake out of its set"
   propose         | 'p'       | "propose a division"
+  swap            | 's'       | "swap two lots: press it on each"
+  give            | 'g'       | "give this lot to this cousin"
   undo            | 'u'       | "undo"
   quit            | 'q'       | "quit"
 }
@@ -31,6 +34,7 @@ pub fn show(edit state: App) {
 
 fn table_page(edit state: App) {
   ui.canvas((edit frame) => grid.draw(edit frame, state))
+  if state.family.is_divided() { verdict(state) }
   if state.question is none { notice(state) }
   ui.label(
     "A add cousins  a add keepsakes  0-9 points  t tie  p propose  u undo  q quit",
@@ -38,6 +42,25 @@ fn table_page(edit state: App) {
   )
 
   table_keys(edit state)
+}
+
+// This stays on the screen for as long as it's true, unlike a notice.
+fn verdict(state: App) {
+  grievances = wording.grievances(state.family, state.opinions)
+  broken = grievances.count(grievance => grievance.breaks_promise)
+  if broken > 0 {
+    times = if broken > 1 { " {broken} times" } else { "" }
+    ui.text("! Promise broken{times}: {grievances[0].text}", style: Style {
+      color: :red,
+      bold: true,
+    })
+  } else if grievances.is_empty() {
+    ui.text("Nobody envies anybody.", style: Style { color: :green })
+  } else {
+    ui.text("* Promise kept: any envy disappears if one lot is removed.", style: Style {
+      color: :yellow,
+    })
+  }
 }
 
 fn table_keys(edit state: App) {
@@ -95,6 +118,8 @@ fn perform(edit state: App, command: Command) {
     :tie => state.tie()
     :untie => state.untie()
     :propose => state.propose()
+    :swap => state.swap()
+    :give => state.give()
     :undo => state.undo()
     :quit => ui.quit()
   }

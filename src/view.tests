@@ -151,3 +151,71 @@ test "the division stays when points change, and is judged afresh" {
   expect terminal.press("0\r70\r").contains("to Ada [30] 70* envious")
   expect terminal.press("p").contains("Press u to get the last division back.")
 }
+
+test "a swap that causes envy within one lot keeps the promise" {
+  var terminal = with_proposal()
+  expect terminal.press("").contains("Nobody envies anybody.")
+  screen = terminal.press("s{end}s")
+  expect screen.contains("Album goes to Ben, and Photo goes to Ada.")
+  expect screen.contains("to Ada [30] 70* envious\nto Ben 45 [55] no envy\n")
+  expect screen.contains("Promise kept")
+}
+
+test "a change by hand that breaks the promise is pointed out until it's undone" {
+  var terminal = with_proposal()
+  screen = terminal.press("s{end}s{up}{right}g")
+  expect screen.contains("to Ada [0] 100! unfair")
+  expect screen.replace("\n", " ").contains(
+    "Promise broken: Ada envies Ben, 100 points to 0, and still would without Album, at 50 to 0."
+  )
+  expect terminal.press(down).contains("Promise broken")
+  expect not terminal.press("u").contains("Promise broken")
+}
+
+test "a swap from any row of a set moves all of it" {
+  var terminal = with_proposal()
+  screen = terminal.press("t{down}{down}ts{down}s")
+  expect screen.contains("┌ Album 50 [10] Ben\n└ Locket 30 [5] Ben\nPortrait [20] 45 Ada\n")
+}
+
+test "a swap needs a division, and two different holders" {
+  var undivided = with_names(), terminal = with_proposal()
+  expect undivided.press(each("s", "g")).contains("Nothing has been divided yet.")
+  expect terminal.press("s{down}{down}s").contains("Nothing was swapped")
+}
+
+// A plain model, from the spec's words, which calls none of the program's code.
+fn is_promise_broken(family: Family) -> Bool {
+  for judge in 0..family.cousins.size {
+    var shares = List.filled(family.cousins.size, List<Int>())
+    for lot in family.lots {
+      shares[lot.holder else return false].push(lot.keepsakes.sum(each => each.marks[judge].points))
+    }
+
+    if shares.any(share => share.sum() - (share.max() else 0) > shares[judge].sum()) { return true }
+  }
+
+  false
+}
+
+type Keys = List<u8> where it.size <= 60
+
+test "whatever is pressed, the screen says that the promise is broken just when it is" (
+  choices: Keys,
+) {
+  var terminal = with_proposal()
+  for choice in choices {
+    // Half of the keys move lots about, which random keys would seldom get round to.
+    by_hand = [down, up, left, right, "g", "g", "s", "{down}g"]
+    events = terminal.session.active_events()
+    if choice % 2 == 0 {
+      terminal.session.send_keys(by_hand[choice / 2 % by_hand.size])
+    } else {
+      terminal.session.send_event(events[choice / 2 % events.size])
+    }
+
+    screen = terminal.press("")
+    if terminal.state.question is not none { continue }
+    expect screen.contains("Promise broken") == is_promise_broken(terminal.state.family)
+  }
+}
