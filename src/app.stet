@@ -16,6 +16,9 @@ pub table Question | title: Str {
   cousin_name      | "Rename the cousin"
 }
 
+// Text that's shown in place of the table.
+pub data Page { title: Text, paragraphs: List<Text> }
+
 pub data Notice { text: Text = "", is_warning: Bool = false }
 
 // A key that acts on two lots is pressed once on each. This is the first of them.
@@ -43,6 +46,7 @@ pub type App {
   pub readonly digits: Text = "",
   pub readonly pick: Pick? = none,
   pub readonly question: Question? = none,
+  pub page: Page? = none,
   pub answer: Text = "",
   pub notice: Notice = Notice {},
   past: List<Frozen<Step>> = [],
@@ -246,4 +250,42 @@ pub fn App.swap(edit self) {
 
   _ = @change((edit family) => family.swap(first, second))
   @tell("{wording.destination(@family, first)}, and {wording.destination(@family, second)}.")
+}
+
+pub fn App.explain_envy(edit self) {
+  if not @family.is_divided() { return @warn(not_divided) }
+  paragraphs = wording.grievances(@family, @opinions).map(grievance => {
+    "{if grievance.breaks_promise { "! Promise broken:" } else { "*" }} {grievance.text}"
+  })
+
+  if paragraphs.is_empty() {
+    return @tell("Every cousin likes their own share at least as well as any other.")
+  }
+
+  @page = Page { title: "Who envies whom, by their own points", paragraphs }
+}
+
+// Suggests the next step.
+pub fn App.hint(self) -> Text {
+  match @pick {
+    some(:tying(lot)) => return "Press t on what belongs with {wording.lot(@family, lot)}, or Esc."
+    some(:swapping(lot)) =>
+      return "Press s on the lot to swap for {wording.lot(@family, lot)}, or Esc."
+    none => {}
+  }
+
+  if @family.cousins.is_empty() { return "Press A to add the cousins." }
+  if @family.lots.is_empty() {
+    return "Press a to add the albums, portraits and photographs."
+  }
+
+  if @family.points_left(@column) > 0 {
+    return "Type {@family.cousins[@column]}'s points down this column: more for what matters more."
+  }
+
+  for cousin, name in @family.cousins {
+    if @family.points_left(cousin) > 0 { return "Move to {name}'s column, which has points left." }
+  }
+
+  if @family.is_divided() { "" } else { "Everyone's points are in. Press p for a proposal." }
 }

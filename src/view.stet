@@ -1,7 +1,7 @@
 // What the screen shows, and what each key does.
 import extra/term_ui as ui
 import extra/tui { Style }
-import ./app { App, Question }
+import ./app { App, Page, Question }
 import ./grid
 import ./wording
 
@@ -21,26 +21,36 @@ table Command     | key: Char | help: Str {
   propose         | 'p'       | "propose a division"
   swap            | 's'       | "swap two lots: press it on each"
   give            | 'g'       | "give this lot to this cousin"
+  envy            | 'e'       | "say who envies whom, and why"
   undo            | 'u'       | "undo"
+  show_keys       | '?'       | "show these keys"
   quit            | 'q'       | "quit"
 }
 
 // This runs again after every key, so it changes the state only inside a handler.
 pub fn show(edit state: App) {
   ui.label(" Dividing the Family Albums", style: Style { bold: true, color: :cyan })
-  ui.column(height: :fill, padding: (1, 0), () => table_page(edit state))
+  ui.column(height: :fill, padding: (1, 0), () => {
+    if state.page is none { table_page(edit state) } else { text_page(edit state) }
+  })
+
   if state.question is some(question) { name_dialog(edit state, question) }
 }
 
 fn table_page(edit state: App) {
   ui.canvas((edit frame) => grid.draw(edit frame, state))
   if state.family.is_divided() { verdict(state) }
-  if state.question is none { notice(state) }
-  ui.label(
-    "A add cousins  a add keepsakes  0-9 points  t tie  p propose  u undo  q quit",
-    style: Style { dim: true },
-  )
+  if state.question is none {
+    if state.notice.text.is_empty() { ui.text(state.hint()) } else { notice(state) }
+  }
 
+  keys = if state.family.is_divided() {
+    "s swap  g give  e envy  p propose  u undo  ? keys  q quit"
+  } else {
+    "A cousins  a keepsakes  0-9 points  t tie  p propose  u undo  ? keys  q quit"
+  }
+
+  ui.label(keys, style: Style { dim: true })
   table_keys(edit state)
 }
 
@@ -120,6 +130,8 @@ fn perform(edit state: App, command: Command) {
     :propose => state.propose()
     :swap => state.swap()
     :give => state.give()
+    :envy => state.explain_envy()
+    :show_keys => state.page = help_page()
     :undo => state.undo()
     :quit => ui.quit()
   }
@@ -141,4 +153,32 @@ fn name_dialog(edit state: App, question: Question) {
     notice(state)
     ui.label("Enter accepts the name  Esc closes", style: Style { dim: true })
   })
+}
+
+fn text_page(edit state: App) {
+  page = state.page else return
+  ui.panel(page.title, height: :fill, padding: (1, 0), () => {
+    ui.scroll_list("page", page.paragraphs.size, at => ui.text(page.paragraphs[at]))
+  })
+
+  ui.label("↑↓ scroll  Esc back", style: Style { dim: true })
+  if is_pressed(edit state, :escape) or is_pressed(edit state, :char('q')) { state.page = none }
+}
+
+const help_introduction: List<Text> = [
+  "Each cousin spreads a hundred points over the keepsakes. A lot is one keepsake or a tied set.",
+  "",
+  "[30]    gets the original, or is the cousin's own share",
+  "45*     is envied, but wouldn't be without one of its lots",
+  "70!     is envied even without its best lot, which breaks the promise",
+  "",
+  "Arrows  move, as do Page Up, Page Down, Home and End",
+  "0-9     type points, and then Enter or an arrow",
+  "Delete  clear the points",
+  "Esc     cancel the digits, a tie or a swap",
+]
+
+fn help_page() -> Page {
+  commands = Command.all.map(command => "{command.key}       {command.help}")
+  Page { title: "Keys", paragraphs: help_introduction + commands }
 }

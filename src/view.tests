@@ -98,7 +98,8 @@ test "a removal can be undone, with the points that went with it" {
   var terminal = with_names()
   before = terminal.press("40{right}30{left}")
   expect terminal.press("xX").contains("Keepsakes Ben\nPortrait ·\n")
-  expect terminal.press("uu").replace("Undone.", "") == before
+  expect terminal.press("uu").contains("Undone.")
+  expect terminal.press(escape) == before
 }
 
 test "undo goes back to the start, and no further" {
@@ -215,7 +216,59 @@ test "whatever is pressed, the screen says that the promise is broken just when 
     }
 
     screen = terminal.press("")
-    if terminal.state.question is not none { continue }
+    if terminal.state.question is not none or terminal.state.page is not none { continue }
     expect screen.contains("Promise broken") == is_promise_broken(terminal.state.family)
+  }
+}
+
+test "the envy page explains each case, with broken promises first" {
+  var terminal = with_proposal()
+  expect terminal.press("e").contains("Every cousin likes their own share")
+  screen = terminal.press("s{end}se").replace(" │\n│", "")
+  expect screen.contains(
+    "* Ada envies Ben, 70 points to 30, but wouldn't without Album, at 20 to 30."
+  )
+
+  // Cleo wants both of Ben's lots, and has none.
+  _ = terminal.press("qACleo\r\r{home}50\r50e")
+  page = terminal.state.page else panic("it's open")
+  expect page.paragraphs.size == 2
+    and page.paragraphs[0].starts_with("! Promise broken: Cleo envies Ben")
+  expect terminal.press(escape).contains("Goes to")
+}
+
+test "the help page scrolls to its end, and keys don't reach the table behind it" {
+  var terminal = with_names()
+  expect terminal.press("?x").contains("Arrows move")
+  expect terminal.press(end).contains("q quit")
+  expect terminal.press("q").contains("Album") and not terminal.session.has_quit()
+}
+
+test "hints lead from an empty table to a proposal" {
+  var terminal = Terminal.new()
+  expect terminal.press("").contains("Press A to add the cousins.")
+  expect terminal.press("AAda\rBen\r\r").contains("Press a to add the albums")
+  expect terminal.press("aAlbum\r\r").contains("Type Ben's points")
+  expect terminal.press("100\r").contains("Move to Ada's column")
+  expect terminal.press("{left}100\r").contains("Press p for a proposal.")
+  expect terminal.press("t").contains("Press t on what belongs with Album")
+}
+
+test "every key is safe on an empty table" {
+  var terminal = Terminal.new()
+  _ = terminal.press(each("", "AAda\r\r", "aAlbum\r\r"))
+  for event in terminal.session.active_events() {
+    var other = Terminal { state: terminal.state, session: ui.Session.new((80, 24)) }
+    other.session.send_event(event)
+    expect other.press("").contains("Dividing the Family Albums")
+  }
+}
+
+test "a screen of any size can be drawn" (columns: u8, rows: u8) {
+  var terminal = with_proposal()
+  terminal.session.resize((Int(columns), Int(rows)))
+  for keys in ["s{end}s", "e", "q?", "qa"] {
+    _ = terminal.press(keys)
+    expect terminal.frame().rows == rows
   }
 }
