@@ -8,8 +8,9 @@ import ./proposal
 
 pub type Name = Text where is_name(it), "must be one line of text, and not blank"
 
-// A cell of the table: what one cousin has put down for one keepsake.
-pub data Mark { points: Points = 0 }
+// A cell of the table: what one cousin has put down for one keepsake. `wants_copy` is none
+// unless they've said.
+pub data Mark { points: Points = 0, wants_copy: Bool? = none }
 
 // It has a mark for each cousin, in their order.
 pub data Keepsake { name: Name, marks: List<Mark> }
@@ -365,4 +366,25 @@ pub fn Family.opinions(self) -> List<List<Opinion>> {
     count,
     judge => List.filled_by(count, holder => envy.opinion(scores, holders, judge, holder)),
   )
+}
+
+// Unless they've said otherwise, cousins want copies of whatever they gave points to.
+pub fn Mark.is_copy_wanted(self) -> Bool { @wants_copy else (@points > 0) }
+
+pub fn gets_copy(lot: Lot, keepsake: Keepsake, cousin: Size) -> Bool {
+  // Nobody is sent a copy of their own original.
+  claim if result { lot.holder != cousin }
+
+  // Nobody is left with nothing of a keepsake that they gave points to, unless they chose that.
+  claim if points_for(keepsake, cousin) > 0 {
+    result or lot.holder == cousin or keepsake.marks[cousin].wants_copy == false
+  }
+
+  lot.holder != cousin and keepsake.marks[cousin].is_copy_wanted()
+}
+
+pub fn Family.choose_copy(edit self, place: Place, cousin: Size, is_wanted: Bool) {
+  require @has(place), cousin < @cousins.size
+
+  @lots[place.lot].keepsakes[place.at].marks[cousin].wants_copy = is_wanted
 }
