@@ -3,6 +3,7 @@
 import unicode
 import ./envy { Opinion }
 import ./family { Family, Name, Place, Refusal }
+import ./packing
 import ./wording
 
 // A hundred has three digits.
@@ -17,7 +18,7 @@ pub table Question | title: Str {
 }
 
 // Text that's shown in place of the table.
-pub data Page { title: Text, paragraphs: List<Text> }
+pub data Page { title: Text, paragraphs: List<Text>, is_printable: Bool = false }
 
 pub data Notice { text: Text = "", is_warning: Bool = false }
 
@@ -263,6 +264,27 @@ pub fn App.explain_envy(edit self) {
   }
 
   @page = Page { title: "Who envies whom, by their own points", paragraphs }
+}
+
+pub fn App.toggle_copy(edit self) {
+  place = @place() else return
+  cousin = @cousin() else return
+  (who, what) = (@family.cousins[cousin], @family.keepsake(place).name)
+  if @family.lots[place.lot].holder == cousin { return @warn("{who} gets the original of {what}.") }
+
+  is_wanted = not @family.keepsake(place).marks[cousin].is_copy_wanted()
+  _ = @change((edit family) => family.choose_copy(place, cousin, is_wanted))
+  @tell("{who} {if is_wanted { "wants a copy" } else { "wants no copy" }} of {what}.")
+}
+
+pub fn App.show_lists(edit self) {
+  if not @family.is_divided() { return @warn(not_divided) }
+  text = packing.pages(@family).join("\n\n")
+  @page = Page {
+    title: "Lists to print",
+    paragraphs: text.lines().map(line => Text(line)),
+    is_printable: true,
+  }
 }
 
 // Suggests the next step.

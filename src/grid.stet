@@ -4,7 +4,7 @@ import unicode
 import extra/tui { Frame, Style }
 import ./app { App }
 import ./envy { Envy }
-import ./family { Place }
+import ./family { Place, gets_copy }
 
 const heading = Style { bold: true }
 const muted = Style { dim: true }
@@ -135,6 +135,9 @@ fn draw_keepsake(
       ("{state.digits}_", Style {})
     } else if lot.holder == cousin {
       ("[{number}]", own_share)
+    } else if gets_copy(lot, keepsake, cousin) and (lot.holder is not none or points == 0) {
+      // Before a division, every cell with points would have this mark, so it's left off those.
+      ("{number}c", Style {})
     } else {
       ("{number} ", Style {})
     }

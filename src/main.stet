@@ -1,4 +1,4 @@
-// albums FILE
+// albums FILE [--print]
 //
 // Divides keepsakes among cousins. The table is kept in FILE, and is saved after every change.
 import cli
@@ -8,11 +8,16 @@ import terminal
 import extra/term_ui as ui
 import extra/tui { Style }
 import ./app { App }
+import ./family { Family }
+import ./packing
 import ./table_file { TableFile }
 import ./view
 
 // Divides keepsakes among cousins, and keeps the table in FILE.
-data Options { file: cli.File }
+data Options {
+  file: cli.File,
+  print: Bool,  // print the packing lists and the copies to make, without opening the table
+}
 
 Options is cli.Cli { file as "FILE" }
 
@@ -43,6 +48,30 @@ fn autosave(edit state: State) {
   }
 }
 
+fn write_lists(edit state: State) {
+  path = packing.file
+  {
+    if io.is_same_file(path, state.file.path) {
+      return state.app.warn("Not written: {packing.file.display()} holds the table itself.")
+    }
+
+    io.save(path, packing.printout(state.app.family))
+  } catch e {
+    return state.app.warn("Not written: {e}")
+  }
+
+  state.app.tell("Wrote {packing.file.display()}, with a sheet for each list.")
+}
+
+fn print_lists(family: Family) -> u8 {
+  if not family.is_divided() { return io.report(1, "albums: nothing has been divided yet") }
+  io.write_stdout(packing.printout(family)) catch e {
+    return io.report(1, "albums: output was lost: {e}")
+  }
+
+  0
+}
+
 // Takes over the terminal, runs the view until it ends, and then puts the terminal back.
 fn run_on_screen(edit state: State) -> ui.Ending {
   // The mouse is left to the terminal, for selecting text.
@@ -51,6 +80,9 @@ fn run_on_screen(edit state: State) -> ui.Ending {
     ui.run(edit state, options, (edit draft, edit provider) => with ui.View = edit provider {
       view.show(edit draft.app)
       autosave(edit draft)
+      if draft.app.page?.is_printable == true and ui.is_pressed(:char('w')) {
+        write_lists(edit draft)
+      }
     })
   })
 
@@ -64,6 +96,8 @@ fn main() -> u8 {
   (file, family) = table_file.open(options.file.path()) catch e {
     return io.report(1, "albums: can't read a table from {options.file}: {e}")
   }
+
+  if options.print { return print_lists(family) }
 
   var state = State { app: App.new(family), file }
   ending = run_on_screen(edit state) catch e {

@@ -2,7 +2,6 @@
 import sockets { FakeSignals }
 import system { FakeDisk, FakeEnv, FakeLog, FakeStdin, FakeStdout }
 import unix { FakeTerminal }
-import ./family
 
 with Env = FakeEnv { vars: Map(), arguments: ["family.json"] },
   Fs, Disk, FileInfo, FileControl = FakeDisk.new(),
@@ -12,7 +11,7 @@ with Env = FakeEnv { vars: Map(), arguments: ["family.json"] },
   Stdout, Console = FakeStdout.new(),
   Terminal = FakeTerminal.new()
 
-fn saved_cousins() -> List<family.Name> { table_file.open("family.json").1.cousins }
+fn saved_cousins() -> List<Text> { table_file.open("family.json").1.cousins }
 
 test "q quits, and the terminal is put back" {
   // If the q were lost, the program would rightly keep running.
@@ -64,4 +63,40 @@ test "a table that can't be saved is warned of, and printed at the end" {
   Stdin.after(2s, "q")
   expect main() == 1
   expect Stdout.out.contains("Not saved") and Stdout.out.contains(`"Ada"`)
+}
+
+const up_to_proposal = "AAda\r\raAlbum\r\r100p"
+
+test "w writes the lists, and --print prints the same" {
+  run_as_written()
+  Stdin.after(1s, "{up_to_proposal}lwqq")
+  expect main() == 0
+  written = io.read_text("packing-lists.txt")
+  expect written.starts_with("Packing list for Ada") and written.contains("[ ] Album")
+
+  Env.arguments.push("--print")
+  expect main() == 0 and Stdout.out.ends_with(written)
+}
+
+test "--print fails if there's no division" {
+  Env.arguments.push("--print")
+  Stdin.after(1s, "q")  // This ends the run if the option is damaged.
+  expect main() == 1 and Log.lines.any(line => line.contains("nothing has been divided"))
+}
+
+test "the lists aren't written over the table" {
+  run_as_written()
+  Env.arguments = ["packing-lists.txt"]
+  Stdin.after(1s, "{up_to_proposal}lw")
+  Stdin.after(2s, "qq")
+  expect main() == 0 and Stdout.out.contains("holds the table itself")
+  expect table_file.open("packing-lists.txt").1.is_divided()
+}
+
+test "it says so if the lists can't be written" {
+  run_as_written()
+  Fs.denied = ["packing-lists.txt"]
+  Stdin.after(1s, "{up_to_proposal}lw")
+  Stdin.after(2s, "qq")
+  expect main() == 0 and Stdout.out.contains("Not written")
 }

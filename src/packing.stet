@@ -3,6 +3,8 @@ import unicode
 import ./family { Family, Lot, gets_copy }
 import ./wording
 
+pub const file: Path = "packing-lists.txt"
+
 // Returns the lots whose originals go to a cousin.
 pub fn originals(family: Family, cousin: Size) -> List<Size> {
   // Each lot is on its holder's list once, and on nobody else's.

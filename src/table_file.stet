@@ -9,7 +9,7 @@ Saved is Json { is_saved = true }
 
 // `known` is what this run last saw in the file, or none if it wasn't there. A save that fails may
 // still have been written, so `attempted` counts as this run's own too.
-pub type TableFile { path: Path, known: List<u8>?, attempted: List<u8>? = none }
+pub type TableFile { pub readonly path: Path, known: List<u8>?, attempted: List<u8>? = none }
 
 // A file that isn't there is an empty table. Any other that can't be read is a failure, so that it
 // isn't saved over.

@@ -3,6 +3,7 @@ import extra/term_ui as ui
 import extra/tui { Style }
 import ./app { App, Page, Question }
 import ./grid
+import ./packing
 import ./wording
 
 const page_rows = 10
@@ -22,6 +23,8 @@ table Command     | key: Char | help: Str {
   swap            | 's'       | "swap two lots: press it on each"
   give            | 'g'       | "give this lot to this cousin"
   envy            | 'e'       | "say who envies whom, and why"
+  toggle_copy     | 'c'       | "ask for a copy, or turn it down"
+  lists           | 'l'       | "show the packing lists and the copies to make"
   undo            | 'u'       | "undo"
   show_keys       | '?'       | "show these keys"
   quit            | 'q'       | "quit"
@@ -45,7 +48,7 @@ fn table_page(edit state: App) {
   }
 
   keys = if state.family.is_divided() {
-    "s swap  g give  e envy  p propose  u undo  ? keys  q quit"
+    "s swap  g give  c copy  e envy  l lists  p propose  u undo  ? keys  q quit"
   } else {
     "A cousins  a keepsakes  0-9 points  t tie  p propose  u undo  ? keys  q quit"
   }
@@ -132,6 +135,8 @@ fn perform(edit state: App, command: Command) {
     :give => state.give()
     :envy => state.explain_envy()
     :show_keys => state.page = help_page()
+    :toggle_copy => state.toggle_copy()
+    :lists => state.show_lists()
     :undo => state.undo()
     :quit => ui.quit()
   }
@@ -161,7 +166,9 @@ fn text_page(edit state: App) {
     ui.scroll_list("page", page.paragraphs.size, at => ui.text(page.paragraphs[at]))
   })
 
-  ui.label("↑↓ scroll  Esc back", style: Style { dim: true })
+  if not state.notice.text.is_empty() { notice(state) }
+  printing = if page.is_printable { "w write them to {packing.file.display()}  " } else { "" }
+  ui.label("↑↓ scroll  {printing}Esc back", style: Style { dim: true })
   if is_pressed(edit state, :escape) or is_pressed(edit state, :char('q')) { state.page = none }
 }
 
@@ -169,6 +176,7 @@ const help_introduction: List<Text> = [
   "Each cousin spreads a hundred points over the keepsakes. A lot is one keepsake or a tied set.",
   "",
   "[30]    gets the original, or is the cousin's own share",
+  "30c     gets a copy",
   "45*     is envied, but wouldn't be without one of its lots",
   "70!     is envied even without its best lot, which breaks the promise",
   "",

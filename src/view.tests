@@ -142,7 +142,7 @@ test "a proposal shows who gets what, and how each cousin values each share" {
   var terminal = with_proposal()
   screen = terminal.press("")
   expect screen.contains(
-    "Album [50] 10 Ada\nPortrait 20 [45] Ben\nLocket [30] 5 Ada\nPhoto · [40] Ben\n"
+    "Album [50] 10c Ada\nPortrait 20c [45] Ben\nLocket [30] 5c Ada\nPhoto · [40] Ben\n"
   )
   expect screen.contains("to Ada [80] 20 no envy\nto Ben 15 [85] no envy\n")
 }
@@ -176,12 +176,12 @@ test "a change by hand that breaks the promise is pointed out until it's undone"
 test "a swap from any row of a set moves all of it" {
   var terminal = with_proposal()
   screen = terminal.press("t{down}{down}ts{down}s")
-  expect screen.contains("┌ Album 50 [10] Ben\n└ Locket 30 [5] Ben\nPortrait [20] 45 Ada\n")
+  expect screen.contains("┌ Album 50c [10] Ben\n└ Locket 30c [5] Ben\nPortrait [20] 45c Ada\n")
 }
 
 test "a swap needs a division, and two different holders" {
   var undivided = with_names(), terminal = with_proposal()
-  expect undivided.press(each("s", "g")).contains("Nothing has been divided yet.")
+  expect undivided.press(each("s", "g", "e", "l")).contains("Nothing has been divided yet.")
   expect terminal.press("s{down}{down}s").contains("Nothing was swapped")
 }
 
@@ -271,4 +271,12 @@ test "a screen of any size can be drawn" (columns: u8, rows: u8) {
     _ = terminal.press(keys)
     expect terminal.frame().rows == rows
   }
+}
+
+test "copies are asked for and turned down in the table, and show in the lists" {
+  var terminal = with_proposal()
+  expect terminal.press("c").contains("Ada gets the original of Album.")
+  expect terminal.press("{down}c").contains("Portrait 20 [45] Ben")
+  expect terminal.press("{end}c").contains("Photo ·c [40] Ben")
+  expect terminal.press("l").replace(" ┃", "").contains("│ Copies │\n│ [ ] Photo │\n│ │")
 }
