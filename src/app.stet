@@ -287,7 +287,7 @@ pub fn App.show_lists(edit self) {
   }
 }
 
-// Suggests the next step.
+// Suggests the next step, or else describes the cell under the cursor.
 pub fn App.hint(self) -> Text {
   match @pick {
     some(:tying(lot)) => return "Press t on what belongs with {wording.lot(@family, lot)}, or Esc."
@@ -309,5 +309,9 @@ pub fn App.hint(self) -> Text {
     if @family.points_left(cousin) > 0 { return "Move to {name}'s column, which has points left." }
   }
 
-  if @family.is_divided() { "" } else { "Everyone's points are in. Press p for a proposal." }
+  if not @family.is_divided() { return "Everyone's points are in. Press p for a proposal." }
+
+  // The table may have cut the names short, so this spells them out.
+  lot = (@place() else panic("the table isn't empty")).lot
+  "{wording.destination(@family, lot)}. {@family.cousins[@column]} values it at {@family.lots[lot].points(@column)}."
 }

@@ -280,3 +280,10 @@ test "copies are asked for and turned down in the table, and show in the lists" 
   expect terminal.press("{end}c").contains("Photo ·c [40] Ben")
   expect terminal.press("l").replace(" ┃", "").contains("│ Copies │\n│ [ ] Photo │\n│ │")
 }
+
+test "names that are cut short in the table are spelled out below it" {
+  var terminal = with_proposal()
+  screen = terminal.press("Rlheid-Marguerite\r{right}")
+  expect screen.contains("Keepsakes Adalheid-… Ben")
+  expect screen.contains("Album goes to Adalheid-Marguerite. Ben values it at 10.")
+}
