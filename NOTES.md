@@ -17,3 +17,22 @@
 5. Nobody spends more than a hundred points.
 6. Every original is on exactly one packing list, and nobody is sent a copy of their own original.
 7. What we've typed isn't lost, and a file that the program can't read is never overwritten.
+
+## Other rules
+- Among the divisions that it finds, the program prefers the one in which the fewest cousins get
+  nothing that they want, then the one with the least envy, and then the one with the highest product
+  of the shares' values. The same table always gives the same proposal.
+- A lot that has no points goes to whoever has the fewest lots, and so does a keepsake that's added
+  after the division.
+- A division stays when points, names or lots change, and is judged afresh. Only `p` replaces it,
+  and removing a cousin sets it aside.
+- If two lots with different holders are tied, the set goes to the holder of the one chosen first.
+  A keepsake that's untied stays with its holder.
+- Points that would take a cousin over a hundred are refused, and the cell stays as it was.
+- A choice about a copy stays through swaps and changes of points.
+- A division that breaks the promise can still be printed, behind a sheet that says so.
+- No two cousins, and no two keepsakes, have the same name, whatever its case. A name is one line.
+- Undo goes back as far as the start of this run.
+- If something else has changed the file, the program doesn't save over it. Whenever a save fails,
+  the screen says so and the save is tried again. If it still fails at the end, the table is printed
+  on standard output, and the exit code is 1.

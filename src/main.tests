@@ -100,3 +100,13 @@ test "it says so if the lists can't be written" {
   Stdin.after(2s, "qq")
   expect main() == 0 and Stdout.out.contains("Not written")
 }
+
+const example: [u8] = embed "../example/family.json"
+
+test "the example is ready to divide, as the README shows" {
+  run_as_written()
+  Fs.files["family.json"] = copy example
+  Stdin.after(1s, "pq")
+  expect main() == 0
+  expect table_file.open("family.json").1.holders() == [0, 1, 2, 3, 3, 1, 2, 3, 0]
+}
