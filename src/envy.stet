@@ -61,8 +61,6 @@ pub fn share_value(scores: Scores, holders: [Size], judge: Size, holder: Size) -
 
   var total = 0
   for lot, found in holders {
-    invariant total == range_list(0, lot).sum(at => part(scores, holders, judge, holder, at))
-
     if found == holder { total += scores.lots[lot][judge] }
   }
 

@@ -56,8 +56,6 @@ fn attempt(scores: Scores, seed: Int) -> List<Size> {
   var holders = List<Size>()
   for _ in scores.lots { holders.push(rng.below(scores.cousin_count)) }
   loop {
-    invariant is_division(scores, holders)
-
     settle(scores, edit holders)
     if not swap_lots(scores, edit holders) { return holders }
   }
@@ -203,12 +201,9 @@ fn settle(scores: Scores, edit holders: List<Size>) {
   claim is_division(scores, holders) and is_settled(scores, holders)
 
   loop {
-    invariant is_division(scores, holders)
-
     spec start = holders
     var own = own_values(scores, holders), has_moved = false
     for lot in 0..holders.size {
-      invariant is_division(scores, holders) and own.size == scores.cousin_count
       invariant if not has_moved {
         holders == start
           and (every cousin in 0..own.size { own[cousin] == worth(scores, start, cousin, cousin) })
@@ -285,7 +280,7 @@ proof fn settled_keeps_promise(scores: Scores, holders: [Size]) {
 
 // Suppose that the envy outlasted the removal of any one lot. Then `own + gained < theirs` for each
 // lot in the share, and as it stays where it is, `gained * held <= lost * (theirs - 1)`. Summing
-// over the share gives `theirs * held <= held * (theirs - 1)`, which can't be.
+// over the share gives `theirs * held <= held * (theirs - 1)`, which needs `held` to be 0.
 proof fn settled_is_fair(scores: Scores, holders: [Size], judge: Int, holder: Int) {
   require is_division(scores, holders), is_settled(scores, holders)
   require 0 <= judge < scores.cousin_count, 0 <= holder < scores.cousin_count
@@ -309,7 +304,9 @@ proof fn settled_is_fair(scores: Scores, holders: [Size], judge: Int, holder: In
     )
     worth_scaled(scores, holders, judge, holder, held)
     worth_scaled(scores, holders, holder, holder, theirs - 1)
-    prove held * theirs <= (theirs - 1) * held
+
+    // That leaves a share that's worth nothing to its holder, who'd have handed over any lot in it
+    // that the judge wants.
     prove held == 0
     prove every lot in lots { part(scores, holders, judge, holder, lot) == 0 }
   }
@@ -318,11 +315,4 @@ proof fn settled_is_fair(scores: Scores, holders: [Size], judge: Int, holder: In
 proof fn worth_scaled(scores: Scores, holders: [Size], judge: Int, holder: Int, factor: Int) {
   claim range_list(0, holders.size).sum(lot => factor * part(scores, holders, judge, holder, lot))
     == factor * worth(scores, holders, judge, holder)
-
-  sum_scaled(
-    range_list(0, holders.size),
-    factor,
-    lot => part(scores, holders, judge, holder, lot),
-    lot => factor * part(scores, holders, judge, holder, lot),
-  )
 }
