@@ -97,7 +97,13 @@ fn main() -> u8 {
     return io.report(1, "albums: can't read a table from {options.file}: {e}")
   }
 
-  if options.print { return print_lists(family) }
+  if options.print {
+    if not file.exists() {
+      return io.report(1, "albums: there's no file {options.file}")
+    }
+
+    return print_lists(family)
+  }
 
   var state = State { app: App.new(family), file }
   ending = run_on_screen(edit state) catch e {

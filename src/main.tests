@@ -78,7 +78,14 @@ test "w writes the lists, and --print prints the same" {
   expect main() == 0 and Stdout.out.ends_with(written)
 }
 
+test "--print fails if there's no file" {
+  Env.arguments.push("--print")
+  Stdin.after(1s, "q")  // This ends the run if the option is damaged.
+  expect main() == 1 and Log.lines.any(line => line.contains("there's no file"))
+}
+
 test "--print fails if there's no division" {
+  Fs.files["family.json"] = copy example
   Env.arguments.push("--print")
   Stdin.after(1s, "q")  // This ends the run if the option is damaged.
   expect main() == 1 and Log.lines.any(line => line.contains("nothing has been divided"))

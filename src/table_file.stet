@@ -22,6 +22,8 @@ pub fn open(path: Path) -> (TableFile, Family) {
   (TableFile { path, known: contents }, Family.restore(saved.cousins, saved.lots))
 }
 
+pub fn TableFile.exists(self) -> Bool { @known is not none }
+
 pub fn encode(family: Family) -> Text {
   json.pretty(json.encode(Saved { cousins: family.cousins, lots: family.lots }))
 }
