@@ -55,6 +55,39 @@ pub type Envy = content | within_one_lot(Size) | beyond_one_lot(Size)
 // How one cousin sees another's share, beside their own.
 pub data Opinion { own: Int, theirs: Int, envy: Envy }
 
+// The lot is in the holder's share, and the judge values no other lot there more.
+pub spec fn is_favorite(
+  scores: Scores,
+  holders: [Size],
+  judge: Int,
+  holder: Int,
+  best: Int,
+) -> Bool {
+  0 <= best < holders.size and holders[best] == holder and every lot in 0..holders.size {
+    if holders[lot] == holder { score(scores, lot, judge) <= score(scores, best, judge) }
+  }
+}
+
+// All that the screen and the sentences about envy take from an opinion is true.
+pub spec fn is_accurate(
+  found: Opinion,
+  scores: Scores,
+  holders: [Size],
+  judge: Int,
+  holder: Int,
+) -> Bool {
+  own = worth(scores, holders, judge, judge)
+  theirs = worth(scores, holders, judge, holder)
+  found.own == own and found.theirs == theirs and match found.envy {
+    :content => theirs <= own
+    :within_one_lot(lot) => is_favorite(scores, holders, judge, holder, lot)
+      and theirs > own
+      and theirs - score(scores, lot, judge) <= own
+    :beyond_one_lot(lot) =>
+      is_favorite(scores, holders, judge, holder, lot) and theirs - score(scores, lot, judge) > own
+  }
+}
+
 pub fn share_value(scores: Scores, holders: [Size], judge: Size, holder: Size) -> Int {
   proved require is_division(scores, holders) and judge < scores.cousin_count
   claim result == worth(scores, holders, judge, holder)
@@ -100,6 +133,9 @@ pub fn opinion(scores: Scores, holders: [Size], judge: Size, holder: Size) -> Op
   claim if result.envy is :within_one_lot(lot) {
     holders.get(lot) == holder and result.theirs - score(scores, lot, judge) <= result.own
   }
+
+  // Any lot that's named is the best in the share, so if the envy outlasts it, no other would do.
+  claim is_accurate(result, scores, holders, judge, holder)
 
   own = share_value(scores, holders, judge, judge)
   theirs = share_value(scores, holders, judge, holder)

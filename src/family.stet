@@ -2,7 +2,8 @@
 // kept inside their lots, and only a lot has a holder, so a tied set can't be separated.
 import unicode
 import ./envy {
-  Opinion, Points, Scores, budget, is_division, is_fair_to, keeps_promise, score, worth,
+  Opinion, Points, Scores, budget, is_accurate, is_division, is_fair_to, keeps_promise, score,
+  worth,
 }
 import ./proposal
 
@@ -357,6 +358,12 @@ pub fn Family.opinions(self) -> List<List<Opinion>> {
       result[judge][holder].theirs == worth(@scores(), @holders(), judge, holder)
         and (result[judge][holder].envy is :beyond_one_lot(_))
           == not is_fair_to(@scores(), @holders(), judge, holder)
+    }
+  }
+
+  claim every judge in 0..result.size {
+    every holder in 0..@cousins.size {
+      is_accurate(result[judge][holder], @scores(), @holders(), judge, holder)
     }
   }
 
