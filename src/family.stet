@@ -32,6 +32,20 @@ pub type Family { pub readonly cousins: List<Name> = [], pub readonly lots: List
   claim (every lot in @lots { lot.holder is none })
     or every lot in @lots { lot.holder is some(holder) and holder < @cousins.size }
 
+  // A change that's refused changes nothing.
+  claim every method {
+    if fails { self == old self }
+  }
+
+  claim every method except [add_cousin, rename_cousin, remove_cousin] { @cousins == old @cousins }
+
+  // Only these move keepsakes into or out of lots, and each says just which.
+  claim every method except [add_keepsake, remove_keepsake, tie, untie] {
+    @lots.size == old @lots.size and every lot in 0..@lots.size {
+      @lots[lot].keepsakes.size == (old @lots)[lot].keepsakes.size
+    }
+  }
+
 pub type Refusal =
   | name_taken(Text)
   | over_budget(cousin: Text, most: Int)
@@ -54,6 +68,29 @@ pub spec fn lot_points(lot: Lot, cousin: Int) -> Int {
 
 pub spec fn total_points(lots: [Lot], cousin: Int) -> Int {
   lots.sum(lot => lot_points(lot, cousin))
+}
+
+// Returns the lots with one keepsake replaced, and every set and holder as it was.
+pub spec fn with_keepsake(lots: [Lot], place: Place, keepsake: Keepsake) -> [Lot] {
+  require place.lot < lots.size and place.at < lots[place.lot].keepsakes.size
+
+  lot = lots[place.lot]
+  lots.with_item_at(place.lot, Lot {
+    ..lot,
+    keepsakes: lot.keepsakes.with_item_at(place.at, keepsake),
+  })
+}
+
+// Returns the lots with one cell replaced.
+pub spec fn with_mark(lots: [Lot], place: Place, cousin: Size, mark: Mark) -> [Lot] {
+  require place.lot < lots.size and place.at < lots[place.lot].keepsakes.size
+  require cousin < lots[place.lot].keepsakes[place.at].marks.size
+
+  keepsake = lots[place.lot].keepsakes[place.at]
+  with_keepsake(lots, place, Keepsake {
+    ..keepsake,
+    marks: keepsake.marks.with_item_at(cousin, mark),
+  })
 }
 
 // Names are printed, so they can't hold anything that a printer or a terminal would act on.
@@ -153,7 +190,10 @@ pub fn Family.set_points(edit self, place: Place, cousin: Size, points: Size) {
     == (total_points(old @lots, cousin) - points_for((old self).keepsake(place), cousin) + points
       <= 100)
   claim if succeeds { points_for(@keepsake(place), cousin) == points }
-  claim if fails { self == old self }
+  claim if succeeds {
+    mark = Mark { ..(old self).keepsake(place).marks[cousin], points: Points(points) }
+    @lots == with_mark(old @lots, place, cousin, mark)
+  }
 
   most = @points_left(cousin) + @keepsake(place).marks[cousin].points
   if points > most { fail Refusal.over_budget(@cousins[cousin], most) }
@@ -168,15 +208,32 @@ fn Family.check_cousin_name(self, name: Name, except: Size?) {
 }
 
 pub fn Family.add_cousin(edit self, name: Name) {
+  claim if succeeds { @cousins == old @cousins + [name] }
+
+  // Each keepsake gains an empty cell, and nothing else changes.
+  claim if succeeds {
+    every lot in 0..@lots.size { has_new_column((old @lots)[lot], @lots[lot]) }
+  }
+
   @check_cousin_name(name, none)
   @lots = @lots.map(lot => lot.with_new_column(@cousins.size))
   @cousins.push(name)
 }
 
+pub spec fn has_new_column(before: Lot, after: Lot) -> Bool {
+  after.holder == before.holder
+    and after.keepsakes.size == before.keepsakes.size
+    and every at in 0..before.keepsakes.size {
+      after.keepsakes[at].name == before.keepsakes[at].name
+        and after.keepsakes[at].marks
+          == before.keepsakes[at].marks + [Mark { points: 0, wants_copy: none }]
+    }
+}
+
 fn Lot.with_new_column(self, column: Size) -> Lot {
   proved require is_complete(self, column)
   claim is_complete(result, column + 1) and lot_points(result, column) == 0
-  claim result.holder == @holder
+  claim has_new_column(self, result)
   claim every cousin in 0..column { lot_points(result, cousin) == lot_points(self, cousin) }
 
   Lot {
@@ -190,6 +247,8 @@ fn Lot.with_new_column(self, column: Size) -> Lot {
 
 pub fn Family.rename_cousin(edit self, cousin: Size, name: Name) {
   require cousin < @cousins.size
+  claim if succeeds { @cousins == (old @cousins).with_item_at(cousin, name) }
+  claim @lots == old @lots
 
   @check_cousin_name(name, cousin)
   @cousins[cousin] = name
@@ -198,6 +257,8 @@ pub fn Family.rename_cousin(edit self, cousin: Size, name: Name) {
 // Their lots would have nobody to go to, so this sets the division aside.
 pub fn Family.remove_cousin(edit self, cousin: Size) {
   require cousin < @cousins.size
+  claim @cousins == (old @cousins).without(cousin)
+  claim every lot in 0..@lots.size { has_lost_column((old @lots)[lot], @lots[lot], cousin) }
 
   // The others keep their own points.
   claim every other in 0..cousin { total_points(@lots, other) == total_points(old @lots, other) }
@@ -209,9 +270,19 @@ pub fn Family.remove_cousin(edit self, cousin: Size) {
   @cousins.remove(cousin)
 }
 
+pub spec fn has_lost_column(before: Lot, after: Lot, column: Int) -> Bool {
+  after.holder is none
+    and after.keepsakes.size == before.keepsakes.size
+    and every at in 0..before.keepsakes.size {
+      after.keepsakes[at].name == before.keepsakes[at].name
+        and 0 <= column < before.keepsakes[at].marks.size
+        and after.keepsakes[at].marks == before.keepsakes[at].marks.without(column)
+    }
+}
+
 fn Lot.without_column(self, column: Size, count: Size) -> Lot {
   proved require is_complete(self, count) and column < count
-  claim is_complete(result, count - 1) and result.holder is none
+  claim is_complete(result, count - 1) and has_lost_column(self, result, column)
   claim every cousin in 0..column { lot_points(result, cousin) == lot_points(self, cousin) }
   claim every cousin in column..count - 1 {
     lot_points(result, cousin) == lot_points(self, cousin + 1)
@@ -236,6 +307,25 @@ fn Family.check_keepsake_name(self, name: Name, except: Place?) {
 // Adds it at the end of the table, as a lot of its own. If the rest are already divided, it goes to
 // whoever has the fewest lots, as any lot with no points would.
 pub fn Family.add_keepsake(edit self, name: Name) {
+  claim if succeeds {
+    @lots.size == old @lots.size + 1 and @lots[..@lots.size - 1] == old @lots
+  }
+
+  claim if succeeds {
+    added = @lots[@lots.size - 1]
+    added.keepsakes.size == 1
+      and added.keepsakes[0].name == name
+      and (every mark in added.keepsakes[0].marks { mark.points == 0 and mark.wants_copy is none })
+      and (added.holder is not none) == (old self).is_divided()
+  }
+
+  claim if succeeds and @lots[@lots.size - 1].holder is some(holder) {
+    every cousin in 0..@cousins.size {
+      (old @lots).count(lot => lot.holder == holder)
+        <= (old @lots).count(lot => lot.holder == cousin)
+    }
+  }
+
   @check_keepsake_name(name, none)
   keepsake = Keepsake { name, marks: List.filled(@cousins.size, Mark {}) }
   counts = List.filled_by(@cousins.size, cousin => @lots.count(lot => lot.holder == cousin))
@@ -245,6 +335,9 @@ pub fn Family.add_keepsake(edit self, name: Name) {
 
 pub fn Family.rename_keepsake(edit self, place: Place, name: Name) {
   require @has(place)
+  claim if succeeds {
+    @lots == with_keepsake(old @lots, place, Keepsake { ..(old self).keepsake(place), name })
+  }
 
   @check_keepsake_name(name, place)
   @lots[place.lot].keepsakes[place.at].name = name
@@ -252,6 +345,19 @@ pub fn Family.rename_keepsake(edit self, place: Place, name: Name) {
 
 pub fn Family.remove_keepsake(edit self, place: Place) {
   require @has(place)
+
+  // The rest of its set stays together, with the same holder.
+  claim {
+    lot = (old @lots)[place.lot]
+    if lot.keepsakes.size == 1 {
+      @lots == (old @lots).without(place.lot)
+    } else {
+      @lots == (old @lots).with_item_at(place.lot, Lot {
+        ..lot,
+        keepsakes: lot.keepsakes.without(place.at),
+      })
+    }
+  }
 
   if @lots[place.lot].keepsakes.size == 1 {
     @lots.remove(place.lot)
@@ -266,6 +372,10 @@ pub fn Family.tie(edit self, host: Size, joining: Size) -> Size {
   require host < @lots.size, joining < @lots.size, host != joining
   claim @lots.size == old @lots.size - 1 and result < @lots.size
   claim @lots[result].keepsakes == (old @lots)[host].keepsakes + (old @lots)[joining].keepsakes
+  claim @lots[result].holder == (old @lots)[host].holder
+
+  // The other lots are as they were, and in the same order.
+  claim @lots == (old @lots).with_item_at(host, @lots[result]).without(joining)
 
   @lots[host].keepsakes.extend(copy @lots[joining].keepsakes)
   @lots.remove(joining)
@@ -276,11 +386,23 @@ pub fn Family.tie(edit self, host: Size, joining: Size) -> Size {
 pub fn Family.untie(edit self, place: Place) {
   require @has(place), @lots[place.lot].keepsakes.size > 1
 
+  // The rest of the set stays together, and both parts stay with its holder.
+  claim {
+    set = (old @lots)[place.lot]
+    rest = Lot { ..set, keepsakes: set.keepsakes.without(place.at) }
+    alone = Lot { ..set, keepsakes: [set.keepsakes[place.at]] }
+    @lots == (old @lots)[..place.lot] + [rest, alone] + (old @lots)[place.lot + 1..]
+  }
+
   keepsake = @lots[place.lot].keepsakes.remove(place.at)
   @lots.insert(place.lot + 1, Lot { keepsakes: [keepsake], holder: @lots[place.lot].holder })
 }
 
-pub fn Family.is_divided(self) -> Bool { @lots.size > 0 and @lots[0].holder is not none }
+pub fn Family.is_divided(self) -> Bool {
+  claim result == any lot in @lots { lot.holder is not none }
+
+  @lots.size > 0 and @lots[0].holder is not none
+}
 
 // A lot is worth the points of all its keepsakes.
 pub fn Family.scores(self) -> Scores {
@@ -317,7 +439,7 @@ pub fn Family.divide(edit self) {
   }
 
   claim if succeeds { proposal.wastes_nothing((old self).scores(), @holders()) }
-  claim @cousins == old @cousins and has_same_keepsakes(old @lots, @lots)
+  claim has_same_keepsakes(old @lots, @lots)
 
   if @cousins.is_empty() { fail Refusal.no_cousins }
   for cousin, name in @cousins {
@@ -392,6 +514,10 @@ pub fn gets_copy(lot: Lot, keepsake: Keepsake, cousin: Size) -> Bool {
 
 pub fn Family.choose_copy(edit self, place: Place, cousin: Size, is_wanted: Bool) {
   require @has(place), cousin < @cousins.size
+  claim {
+    mark = Mark { ..(old self).keepsake(place).marks[cousin], wants_copy: is_wanted }
+    @lots == with_mark(old @lots, place, cousin, mark)
+  }
 
   @lots[place.lot].keepsakes[place.at].marks[cousin].wants_copy = is_wanted
 }
