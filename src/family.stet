@@ -155,9 +155,20 @@ pub fn Family.keepsake(self, place: Place) -> read Keepsake {
 
 // Returns the place of each keepsake, in the order of the table's rows.
 pub fn Family.places(self) -> List<Place> {
+  claim every place: Place { result.has(place) == @has(place) }
+
   var places = List<Place>()
   for lot in 0..@lots.size {
-    for at in 0..@lots[lot].keepsakes.size { places.push(Place { lot, at }) }
+    invariant every place: Place { places.has(place) == (@has(place) and place.lot < lot) }
+
+    for at in 0..@lots[lot].keepsakes.size {
+      invariant every place: Place {
+        places.has(place)
+          == (@has(place) and (place.lot < lot or (place.lot == lot and place.at < at)))
+      }
+
+      places.push(Place { lot, at })
+    }
   }
 
   places
@@ -200,6 +211,10 @@ pub fn Family.set_points(edit self, place: Place, cousin: Size, points: Size) {
   @lots[place.lot].keepsakes[place.at].marks[cousin].points = Points(points)
 }
 
+pub spec fn Family.has_cousin_named(self, name: Name, except: Size?) -> Bool {
+  any cousin in 0..@cousins.size { except != cousin and is_same_name(name, @cousins[cousin]) }
+}
+
 // Two cousins with one name couldn't tell their packing lists apart.
 fn Family.check_cousin_name(self, name: Name, except: Size?) {
   for cousin, taken in @cousins {
@@ -208,6 +223,7 @@ fn Family.check_cousin_name(self, name: Name, except: Size?) {
 }
 
 pub fn Family.add_cousin(edit self, name: Name) {
+  claim fails == (old self).has_cousin_named(name, none)
   claim if succeeds { @cousins == old @cousins + [name] }
 
   // Each keepsake gains an empty cell, and nothing else changes.
@@ -247,6 +263,7 @@ fn Lot.with_new_column(self, column: Size) -> Lot {
 
 pub fn Family.rename_cousin(edit self, cousin: Size, name: Name) {
   require cousin < @cousins.size
+  claim fails == (old self).has_cousin_named(name, cousin)
   claim if succeeds { @cousins == (old @cousins).with_item_at(cousin, name) }
   claim @lots == old @lots
 
@@ -296,8 +313,16 @@ fn Lot.without_column(self, column: Size, count: Size) -> Lot {
   }
 }
 
+pub spec fn Family.has_keepsake_named(self, name: Name, except: Place?) -> Bool {
+  any place: Place {
+    @has(place) and except != place and is_same_name(name, @keepsake(place).name)
+  }
+}
+
 // Nor could whoever packs tell two keepsakes apart.
 fn Family.check_keepsake_name(self, name: Name, except: Place?) {
+  claim fails == @has_keepsake_named(name, except)
+
   for place in @places() {
     taken = @keepsake(place).name
     if except != place and is_same_name(name, taken) { fail Refusal.name_taken(taken) }
@@ -307,6 +332,7 @@ fn Family.check_keepsake_name(self, name: Name, except: Place?) {
 // Adds it at the end of the table, as a lot of its own. If the rest are already divided, it goes to
 // whoever has the fewest lots, as any lot with no points would.
 pub fn Family.add_keepsake(edit self, name: Name) {
+  claim fails == (old self).has_keepsake_named(name, none)
   claim if succeeds {
     @lots.size == old @lots.size + 1 and @lots[..@lots.size - 1] == old @lots
   }
@@ -335,6 +361,7 @@ pub fn Family.add_keepsake(edit self, name: Name) {
 
 pub fn Family.rename_keepsake(edit self, place: Place, name: Name) {
   require @has(place)
+  claim fails == (old self).has_keepsake_named(name, place)
   claim if succeeds {
     @lots == with_keepsake(old @lots, place, Keepsake { ..(old self).keepsake(place), name })
   }
