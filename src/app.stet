@@ -55,6 +55,22 @@ pub type App {
   // The envy that's shown is never out of date.
   claim @opinions == @family.opinions()
 
+  // The table is saved whenever the revision moves on, so no change may leave that behind.
+  claim every method {
+    @revision > old @revision or (@revision == old @revision and @family == old @family)
+  }
+
+  // Every change can be undone, and doesn't cost an earlier one its turn.
+  claim every method except [undo, adopt] {
+    if @family == old @family {
+      @past == old @past
+    } else {
+      @past.size == old @past.size + 1
+        and @past[..@past.size - 1] == old @past
+        and @past[@past.size - 1].family == old @family
+    }
+  }
+
 pub fn App.new(take family: Family) -> App { App { opinions: family.opinions(), family } }
 
 pub fn App.place(self) -> Place? { @family.places().get(@row) }
@@ -96,6 +112,12 @@ fn App.adopt(edit self, take family: Family) {
 }
 
 pub fn App.undo(edit self) {
+  claim if (old @past).last() is some(step) {
+    @family == step.family and @past == (old @past)[..old @past.size - 1]
+  } else {
+    @family == old @family
+  }
+
   step = @past.pop() else return @warn("There's nothing to undo.")
   (@row, @column) = (step.row, step.column)
   @adopt(step.family)

@@ -13,6 +13,9 @@ import ./packing
 import ./table_file { TableFile }
 import ./view
 
+// Nothing writes to the disk but the save, which looks at what it would replace, and the lists.
+claim never uses files except [files.read, TableFile.save, write_lists]
+
 // Divides keepsakes among cousins, and keeps the table in FILE.
 data Options {
   file: cli.File,
@@ -29,6 +32,12 @@ const retry_interval = 2s
 type State { app: App, file: TableFile, saved_revision: Int = 0, save_problem: Text? = none }
 
 fn State.save(edit self) {
+  // A revision counts as saved only once the table that it stands for has been written.
+  claim if succeeds { @saved_revision == @app.revision }
+  claim if @saved_revision != old @saved_revision {
+    any TableFile.save(_, written) returned _ { written == @app.family }
+  }
+
   if @saved_revision == @app.revision { return }
   @file.save(@app.family)
   @saved_revision = @app.revision

@@ -3,7 +3,9 @@ import extra/tui
 import server/scenarios {
   HostProcess, becomes_true, power_loss, read_file, set_disk_fault, start_command,
 }
+import ./family { Family, Place }
 import ./main
+import ./table_file
 
 fn screen(app: HostProcess) -> Text {
   var pane = tui.Pane.new(80, 24, 0)
@@ -32,6 +34,63 @@ test "what's on the screen outlasts a power cut" with scenarios {
     press(open_table(), "AAda\r", "Added Ada")
     power_loss()
     press(open_table(), "", "Ada")
+  })
+}
+
+// Types the keys, which have to change the file so that it holds the table, with no further key.
+fn expect_saved(app: HostProcess, keys: Str, family: Family) {
+  contents = table_file.encode(family) + "\n"
+  expect read_file("family.json") != contents
+  app.type_text(keys)
+  expect becomes_true(1s, () => read_file("family.json") == contents)
+}
+
+const up = "\x1b[A"
+const down = "\x1b[B"
+const left = "\x1b[D"
+const right = "\x1b[C"
+
+// Makes a change by its keys and on the last table of `history`, and expects the two to agree.
+fn change<E>(
+  app: HostProcess,
+  edit history: List<Family>,
+  keys: Str,
+  apply: fn(edit Family) fails E,
+) {
+  var family = copy history[history.size - 1]
+  apply(edit family)
+  expect_saved(app, keys, family)
+  history.push(family)
+}
+
+test "every kind of change reaches the file at once, and so does undoing it" with scenarios {
+  scenarios.run(main.main, autostart: false, () => {
+    app = open_table()
+    (album, photo) = (Place { lot: 0, at: 0 }, Place { lot: 1, at: 0 })
+    var history: List<Family> = [Family.new()]
+    change(app, edit history, "AAda\r", (edit family) => family.add_cousin("Ada"))
+    change(app, edit history, "Ben\r\r", (edit family) => family.add_cousin("Ben"))
+    change(app, edit history, "aAlbum\r", (edit family) => family.add_keepsake("Album"))
+    change(app, edit history, "Photo\r\r", (edit family) => family.add_keepsake("Photo"))
+    change(app, edit history, "Rji\r", (edit family) => family.rename_cousin(1, "Benji"))
+    change(app, edit history, "rs\r", (edit family) => family.rename_keepsake(photo, "Photos"))
+    change(app, edit history, "99\r", (edit family) => family.set_points(photo, 1, 99))
+    change(app, edit history, "+", (edit family) => family.set_points(photo, 1, 100))
+    change(app, edit history, "{left}100{up}", (edit family) => family.set_points(photo, 0, 100))
+    change(app, edit history, "{down}-", (edit family) => family.set_points(photo, 0, 99))
+    change(app, edit history, "\x7f", (edit family) => family.set_points(photo, 0, 0))
+    change(app, edit history, "{up}100{right}", (edit family) => family.set_points(album, 0, 100))
+    change(app, edit history, "p", (edit family) => family.divide())
+    change(app, edit history, "c", (edit family) => family.choose_copy(album, 1, true))
+    change(app, edit history, "c", (edit family) => family.choose_copy(album, 1, false))
+    change(app, edit history, "s{down}s", (edit family) => family.swap(0, 1))
+    change(app, edit history, "g", (edit family) => family.give(1, 1))
+    change(app, edit history, "t{up}t", (edit family) => _ = family.tie(1, 0))
+    change(app, edit history, "T", (edit family) => family.untie(Place { lot: 0, at: 1 }))
+    change(app, edit history, "x", (edit family) => family.remove_keepsake(Place { lot: 1, at: 0 }))
+    change(app, edit history, "X", (edit family) => family.remove_cousin(1))
+
+    for earlier in reverse history[..history.size - 1] { expect_saved(app, "u", earlier) }
   })
 }
 
