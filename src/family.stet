@@ -536,6 +536,14 @@ pub fn gets_copy(lot: Lot, keepsake: Keepsake, cousin: Size) -> Bool {
     result or lot.holder == cousin or keepsake.marks[cousin].wants_copy == false
   }
 
+  // Whoever has said gets what they asked for, and nobody else gets a copy that they gave no
+  // points.
+  claim if keepsake.marks.get(cousin) is some(mark) and mark.wants_copy is some(is_wanted) {
+    result == (is_wanted and lot.holder != cousin)
+  } else {
+    not result or points_for(keepsake, cousin) > 0
+  }
+
   lot.holder != cousin and keepsake.marks[cousin].is_copy_wanted()
 }
 

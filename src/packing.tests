@@ -1,4 +1,5 @@
 import ./family { Place }
+import ./samples { drawn_family }
 
 const photo = Place { lot: 1, at: 0 }
 
@@ -80,4 +81,107 @@ test "in any division, each original is printed once, and never beside its copy"
       expect cousin != asking or list.contains(name)
     }
   }
+}
+
+// What a reader finds on a packing list. Each of `originals` is one lot.
+data Box { cousin: Text, originals: List<List<Text>>, copies: List<Text> }
+
+// Returns the lines of a section, without its title or their indent.
+fn entries(section: Str, title: Str) -> List<Text> {
+  lines = section.lines()
+  expect lines[0] == title and lines.size > 1
+  if lines[1..] == ["  None"] { return [] }
+  lines[1..].map(line => Text(without(line, "  ")))
+}
+
+fn without(line: Str, prefix: Str) -> Str {
+  line.strip_prefix(prefix) else panic("{line} doesn't start with {prefix}")
+}
+
+fn read_box(page: Str) -> Box {
+  [title, packed, copied] = page.split_text("\n\n").list() else panic("it has three parts")
+  var originals = List<List<Text>>(), lines = entries(packed, "Originals")
+  while not lines.is_empty() {
+    line = lines.remove(0)
+    if line.strip_prefix("A set of ") is some(rest) {
+      count = rest.cut(',').0.to_int() else panic("a set has a size")
+      originals.push(List.filled_by(count, _ => Text(without(lines.remove(0), "  [ ] "))))
+    } else {
+      originals.push([without(line, "[ ] ")])
+    }
+  }
+
+  Box {
+    cousin: without(title.lines()[0], "Packing list for "),
+    originals,
+    copies: entries(copied, "Copies").map(line => Text(without(line, "[ ] "))),
+  }
+}
+
+// Returns the sheets that come out of the printer, from the first packing list on.
+fn last_sheets(family: Family) -> List<Text> {
+  sheets = printout(family).split('\x0c').map(sheet => Text(sheet))
+  copy sheets.last_items(family.cousins.size + 1)
+}
+
+type CousinCount = Int where 1 <= it <= 5
+type LotCount = Int where 1 <= it <= 8
+
+test "on any table, each box has its cousin's whole lots and the copies that they want" (
+  seed: Int,
+  cousins: CousinCount,
+  lots: LotCount,
+) {
+  family = drawn_family(seed, cousins, lots)
+  sheets = last_sheets(family)
+  for cousin, name in family.cousins {
+    var expected = Box { cousin: name, originals: [], copies: [] }
+    for lot in family.lots {
+      if lot.holder == cousin {
+        expected.originals.push(lot.keepsakes.map(keepsake => Text(keepsake.name)))
+        continue
+      }
+
+      for keepsake in lot.keepsakes {
+        mark = keepsake.marks[cousin]
+        if mark.wants_copy else (mark.points > 0) { expected.copies.push(keepsake.name) }
+      }
+    }
+
+    expect read_box(sheets[cousin]) == expected
+  }
+}
+
+test "on any table, the copies to make are just those that the boxes wait for" (
+  seed: Int,
+  cousins: CousinCount,
+  lots: LotCount,
+) {
+  family = drawn_family(seed, cousins, lots)
+  sheets = last_sheets(family)
+  boxes = sheets[..cousins].map(sheet => read_box(sheet))
+
+  var expected = List<Text>()
+  for name in family.lots.flat_map(lot => lot.keepsakes.map(keepsake => Text(keepsake.name))) {
+    waiting = boxes.filter(box => box.copies.has(name)).map(box => box.cousin)
+    [keeper] = boxes.filter(box => box.originals.any(lot => lot.has(name)))
+      else panic("{name} is in one box")
+    expect not waiting.has(keeper.cousin)
+    if waiting.is_empty() { continue }
+    expected.push("[ ] {waiting.size} x {name}")
+    expected.push("      for {waiting.join(", ")}; original to {keeper.cousin}")
+  }
+
+  total = boxes.sum(box => box.copies.size).with_noun("copy", "copies")
+  [title, list] = sheets[cousins].split_text("\n\n").list() else panic("it has two parts")
+  expect title.starts_with("Copies to make\n")
+  expect entries(list, "{total} in all, to make before packing") == expected
+}
+
+test "a cousin can have a copy of just the last keepsake of a set" {
+  var family = sample()
+  family.choose_copy(Place { lot: 0, at: 0 }, 1, false)
+  family.choose_copy(Place { lot: 0, at: 1 }, 1, true)
+  expect copy_list(family).contains("1 x Album\n        for Cleo; original to Ada")
+  expect copy_list(family).contains("1 x Portrait\n        for Ben; original to Ada")
 }

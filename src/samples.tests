@@ -1,0 +1,40 @@
+// Tables that are drawn from a seed, for the tests of other modules.
+import random
+import ./envy { Points }
+import ./family { Family, Keepsake, Lot, Mark, Name }
+
+// Returns a divided table of cousins C0, C1 … and keepsakes K0, K1 …, with up to three in a lot.
+// The holders are drawn too, so the promise is often broken, and some cells have a choice of copy.
+pub fn drawn_family(seed: Int, cousin_count: Size, lot_count: Size) -> Family {
+  require cousin_count > 0, lot_count > 0
+
+  var rng = random.new(seed), lots = List<Lot>(), count = 0
+  for _ in 0..lot_count {
+    var keepsakes = List<Keepsake>()
+    for _ in 0..=rng.below(3) {
+      marks = List.filled_by(cousin_count, _ => Mark { wants_copy: drawn_choice(edit rng) })
+      keepsakes.push(Keepsake { name: Name("K{count}"), marks })
+      count += 1
+    }
+
+    lots.push(Lot { keepsakes, holder: rng.below(cousin_count) })
+  }
+
+  for cousin in 0..cousin_count { spend_points(edit rng, edit lots, cousin) }
+  Family.restore(List.filled_by(cousin_count, cousin => Name("C{cousin}")), lots)
+}
+
+fn drawn_choice(edit rng: random.Rng) -> Bool? {
+  if rng.below(3) == 0 { rng.below(2) == 0 } else { none }
+}
+
+// The points go in lumps, so that many cells get none. Some cousins have a few left over.
+fn spend_points(edit rng: random.Rng, edit lots: List<Lot>, cousin: Size) {
+  var left = if rng.below(4) == 0 { rng.below(100) } else { 100 }
+  while left > 0 {
+    lump = 1 + rng.below(min(left, 40))
+    edit lot = lots[rng.below(lots.size)]
+    lot.keepsakes[rng.below(lot.keepsakes.size)].marks[cousin].points += Points(lump)
+    left -= lump
+  }
+}
