@@ -1,5 +1,6 @@
 // The packing lists and the list of copies to make.
 import unicode
+import ./envy { keeps_promise }
 import ./family { Family, Lot, gets_copy }
 import ./wording
 
@@ -29,9 +30,11 @@ pub fn originals(family: Family, cousin: Size) -> List<Size> {
 // breaks the promise, a page that says so comes first.
 pub fn pages(family: Family) -> List<Text> {
   require family.is_divided()
+  claim result.size
+    == family.cousins.size + if keeps_promise(family.scores(), family.holders()) { 1 } else { 2 }
 
   var all = List<Text>()
-  broken = wording.grievances(family, family.opinions()).filter(each => each.breaks_promise)
+  broken = wording.breaches(family, family.opinions())
   if not broken.is_empty() {
     all.push(
       heading("Before you pack")

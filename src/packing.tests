@@ -1,5 +1,5 @@
 import ./family { Place }
-import ./samples { drawn_family }
+import ./samples { drawn_family, envy_sentences }
 
 const photo = Place { lot: 1, at: 0 }
 
@@ -184,4 +184,38 @@ test "a cousin can have a copy of just the last keepsake of a set" {
   family.choose_copy(Place { lot: 0, at: 1 }, 1, true)
   expect copy_list(family).contains("1 x Album\n        for Cleo; original to Ada")
   expect copy_list(family).contains("1 x Portrait\n        for Ben; original to Ada")
+}
+
+test "on any table, a first sheet names every breach of the promise, if there is one" (
+  seed: Int,
+  cousins: CousinCount,
+  lots: LotCount,
+) {
+  family = drawn_family(seed, cousins, lots)
+  sheets = printout(family).split('\x0c').list()
+  breaches = envy_sentences(family, breaks_promise: true)
+  expect sheets.size == cousins + if breaches.is_empty() { 1 } else { 2 }
+  if breaches.is_empty() { return }
+
+  [title, list] = sheets[0].split_text("\n\n").list() else panic("it has two parts")
+  expect title.starts_with("Before you pack\n")
+  expect entries(list, "This division breaks the promise") == breaches.map(each => "! {each}")
+}
+
+test "the warning has a line for each cousin who is wronged" {
+  var family = sample()
+  family.set_points(Place { lot: 0, at: 0 }, 1, 0)
+  family.set_points(photo, 1, 50)
+  family.set_points(Place { lot: 2, at: 0 }, 1, 50)
+  family.give(1, 0)
+  family.give(2, 0)
+  expect pages(family)[0] == """
+    Before you pack
+    ===============
+
+    This division breaks the promise
+      ! Ben envies Ada, 100 points to 0, and still would without Photo, at 50 to 0.
+      ! Cleo envies Ada, 100 points to 0, and still would without Map, at 30 to 0.
+
+    """
 }

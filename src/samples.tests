@@ -38,3 +38,36 @@ fn spend_points(edit rng: random.Rng, edit lots: List<Lot>, cousin: Size) {
     left -= lump
   }
 }
+
+// A plain model, from the spec's words, which calls none of the program's code. It returns the
+// points of `judge` for each lot that `holder` gets, with that lot.
+pub fn share(family: Family, judge: Size, holder: Size) -> List<(Int, Lot)> {
+  family.lots
+    .filter(lot => lot.holder == holder)
+    .map(lot => (lot.keepsakes.sum(keepsake => Int(keepsake.marks[judge].points)), lot))
+}
+
+// Returns what should be said of the envy that breaks the promise, or else of the rest.
+pub fn envy_sentences(family: Family, breaks_promise: Bool) -> List<Text> {
+  var sentences = List<Text>()
+  for judge, envier in family.cousins {
+    own = share(family, judge, judge).sum(each => each.0)
+    for holder, envied in family.cousins {
+      lots = share(family, judge, holder)
+      theirs = lots.sum(each => each.0)
+      if theirs <= own { continue }
+
+      // Of equally good lots, the first is named.
+      (points, best) = lots.sorted_by(each => -each.0)[0]
+      if (theirs - points > own) != breaks_promise { continue }
+      link = if breaks_promise { "and still would" } else { "but wouldn't" }
+      set = if best.keepsakes.size > 1 { " (set of {best.keepsakes.size})" } else { "" }
+      sentences.push(
+        "{envier} envies {envied}, {theirs} points to {own}, "
+          + "{link} without {best.keepsakes[0].name}{set}, at {theirs - points} to {own}."
+      )
+    }
+  }
+
+  sentences
+}

@@ -59,15 +59,11 @@ fn table_page(edit state: App) {
 
 // This stays on the screen for as long as it's true, unlike a notice.
 fn verdict(state: App) {
-  grievances = wording.grievances(state.family, state.opinions)
-  broken = grievances.count(grievance => grievance.breaks_promise)
-  if broken > 0 {
-    times = if broken > 1 { " {broken} times" } else { "" }
-    ui.text("! Promise broken{times}: {grievances[0].text}", style: Style {
-      color: :red,
-      bold: true,
-    })
-  } else if grievances.is_empty() {
+  broken = wording.breaches(state.family, state.opinions)
+  if broken.first() is some(first) {
+    times = if broken.size > 1 { " {broken.size} times" } else { "" }
+    ui.text("! Promise broken{times}: {first.text}", style: Style { color: :red, bold: true })
+  } else if state.opinions.all(row => row.all(opinion => opinion.envy is :content)) {
     ui.text("Nobody envies anybody.", style: Style { color: :green })
   } else {
     ui.text("* Promise kept: any envy disappears if one lot is removed.", style: Style {

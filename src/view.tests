@@ -1,5 +1,6 @@
 // A Session runs the view with no terminal.
 import ./family { Family }
+import ./samples { drawn_family, envy_sentences }
 
 const up = "\x1b[A"
 const down = "\x1b[B"
@@ -286,4 +287,47 @@ test "names that are cut short in the table are spelled out below it" {
   screen = terminal.press("Rlheid-Marguerite\r{right}")
   expect screen.contains("Keepsakes Adalheid-… Ben")
   expect screen.contains("Album goes to Adalheid-Marguerite. Ben values it at 10.")
+}
+
+fn showing(take family: Family, columns: Int = 80, rows: Int = 24) -> Terminal {
+  Terminal { state: App.new(family), session: ui.Session.new((columns, rows)) }
+}
+
+type CousinCount = Int where 1 <= it <= 14
+type LotCount = Int where 1 <= it <= 20
+
+test "on any table, the verdict and the envy page say what a plain model does" (
+  seed: Int,
+  cousins: CousinCount,
+  lots: LotCount,
+) {
+  family = drawn_family(seed, cousins, lots)
+  broken = envy_sentences(family, breaks_promise: true)
+  kept = envy_sentences(family, breaks_promise: false)
+
+  var terminal = showing(family)
+  screen = terminal.press("").replace("\n", " ")
+  expect screen.contains("Promise broken") == not broken.is_empty()
+  expect screen.contains("Promise kept") == (broken.is_empty() and not kept.is_empty())
+  expect screen.contains("Nobody envies anybody") == (broken.is_empty() and kept.is_empty())
+  if broken.size == 1 { expect screen.contains("! Promise broken: {broken[0]}") }
+  if broken.size > 1 {
+    expect screen.contains("! Promise broken {broken.size} times: {broken[0]}")
+  }
+
+  _ = terminal.press("e")
+  expect (terminal.state.page?.paragraphs else [])
+    == broken.map(each => "! Promise broken: {each}") + kept.map(each => "* {each}")
+}
+
+test "on any table, the lists on the screen are those that are printed" (
+  seed: Int,
+  cousins: CousinCount,
+  lots: LotCount,
+) {
+  var terminal = showing(drawn_family(seed, cousins, lots))
+  _ = terminal.press("l")
+  page = terminal.state.page else panic("it's open")
+  expect page.paragraphs.join("\n") + "\n"
+    == packing.printout(terminal.state.family).replace("\x0c", "\n\n")
 }

@@ -26,10 +26,26 @@ pub fn destination(family: Family, at: Size) -> Text {
 }
 
 // One cousin's envy of another.
-pub data Grievance { text: Text, breaks_promise: Bool }
+pub data Grievance { judge: Size, holder: Size, text: Text, breaks_promise: Bool }
+
+// There is such envy, and the grievance is right about whether it breaks the promise.
+pub spec fn is_founded(grievance: Grievance, opinions: [List<Opinion>]) -> Bool {
+  opinions.get(grievance.judge) is some(row)
+    and row.get(grievance.holder) is some(opinion)
+    and opinion.envy is not :content
+    and grievance.breaks_promise == (opinion.envy is :beyond_one_lot(_))
+}
 
 // Describes all of the envy in a division, with whatever breaks the promise first.
 pub fn grievances(family: Family, opinions: [List<Opinion>]) -> List<Grievance> {
+  claim every each in result { is_founded(each, opinions) }
+  claim every judge in 0..opinions.size {
+    every holder in 0..opinions[judge].size {
+      opinions[judge][holder].envy is :content
+        or any each in result { each.judge == judge and each.holder == holder }
+    }
+  }
+
   var found = List<Grievance>()
   for judge, row in opinions {
     for holder, opinion in row {
@@ -43,9 +59,23 @@ pub fn grievances(family: Family, opinions: [List<Opinion>]) -> List<Grievance> 
       link = if breaks_promise { "and still would" } else { "but wouldn't" }
       rest = opinion.theirs - family.lots[best].points(judge)
       text = "{envies}, {link} without {lot(family, best)}, at {rest} to {opinion.own}."
-      found.push(Grievance { text, breaks_promise })
+      found.push(Grievance { judge, holder, text, breaks_promise })
     }
   }
 
   found.sorted_by(grievance => not grievance.breaks_promise)
+}
+
+// Describes each way in which a division breaks the promise.
+pub fn breaches(family: Family, opinions: [List<Opinion>]) -> List<Grievance> {
+  claim every each in result { each.breaks_promise and is_founded(each, opinions) }
+  claim every judge in 0..opinions.size {
+    every holder in 0..opinions[judge].size {
+      if opinions[judge][holder].envy is :beyond_one_lot(_) {
+        any each in result { each.judge == judge and each.holder == holder }
+      }
+    }
+  }
+
+  grievances(family, opinions).filter(each => each.breaks_promise)
 }
