@@ -1,6 +1,6 @@
 // A Session runs the view with no terminal.
 import ./family { Family }
-import ./samples { drawn_family, envy_sentences }
+import ./samples { drawn_family, envy_sentences, share }
 
 const up = "\x1b[A"
 const down = "\x1b[B"
@@ -330,4 +330,125 @@ test "on any table, the lists on the screen are those that are printed" (
   page = terminal.state.page else panic("it's open")
   expect page.paragraphs.join("\n") + "\n"
     == packing.printout(terminal.state.family).replace("\x0c", "\n\n")
+}
+
+// Returns the cousins whose columns a heading shows. They're named C0, C1 and so on.
+fn heading_cousins(line: Str) -> List<Size> {
+  words = line.replace("‹", " ").replace("›", " ")
+  words.words().filter_map(word => Size.of(try (try word.strip_prefix("C")).to_int()))
+}
+
+// Returns what the row for one cousin's view of the shares should say.
+fn shares_row(family: Family, judge: Size, shown: [Size]) -> Text {
+  own = share(family, judge, judge).sum(each => each.0)
+  var row = "to C{judge}", signs = ""
+  for holder in 0..family.cousins.size {
+    points = share(family, judge, holder).map(each => each.0)
+    theirs = points.sum()
+    sign = if theirs - (points.max() else 0) > own { "!" } else if theirs > own { "*" } else { "" }
+    signs.add(sign)
+    if shown.has(holder) {
+      row.add(if holder == judge { " [{own}]" } else { " {theirs}{sign}" })
+    }
+  }
+
+  // The remark covers the shares that are scrolled out of sight too.
+  row + if signs.has('!') { " unfair" } else if signs.has('*') { " envious" } else { " no envy" }
+}
+
+// Returns what each keepsake's row should say.
+fn keepsake_rows(family: Family, shown: [Size]) -> List<Text> {
+  var rows = List<Text>()
+  for lot in family.lots {
+    holder = lot.holder else panic("it's divided")
+    for at, keepsake in lot.keepsakes {
+      last = lot.keepsakes.size - 1
+      tie = if last == 0 { "" } else if at == 0 { "┌ " } else if at == last { "└ " } else { "│ " }
+      cells = shown.map(cousin => {
+        mark = keepsake.marks[cousin]
+        number = if mark.points == 0 { "·" } else { "{mark.points}" }
+        if cousin == holder { return "[{number}]" }
+        if mark.wants_copy else (mark.points > 0) { "{number}c" } else { number }
+      })
+
+      rows.push("{tie}{keepsake.name} {cells.join(" ")} C{holder}")
+    }
+  }
+
+  rows
+}
+
+// Checks every figure on the screen against the names beside it and above it.
+fn expect_true_figures(edit terminal: Terminal) {
+  lines = terminal.press("").lines().map(line => Text(line))
+  family = terminal.state.family
+  shown = heading_cousins(lines[1])
+  expect shown.has(terminal.state.column)
+
+  totals = lines.find_where(line => line.starts_with("Points left")) else panic("no totals")
+  rows = keepsake_rows(family, shown)
+  first = rows.find(lines[2]) else panic("no keepsake has the row {lines[2]}")
+  count = totals - 2
+  expect lines[2..totals] == rows[first..first + count]
+  expect first <= terminal.state.row < first + count
+  expect count == rows.size
+    or lines[1].starts_with("Keepsakes {first + 1}-{first + count} of {rows.size} ")
+
+  unspent = shown.map(cousin => {
+    "{100 - family.lots.sum(lot => lot.keepsakes.sum(each => Int(each.marks[cousin].points)))}"
+  })
+
+  expect lines[totals] == "Points left to spend {unspent.join(" ")}"
+
+  heading = lines[totals + 2]
+  expect heading_cousins(heading) == shown
+  below = lines[totals + 3..]
+  views = below[..below.find_where(line => not line.starts_with("to C")) else below.size]
+  judges = views.map(line => heading_cousins(line)[0])
+  expect views == judges.map(judge => shares_row(family, judge, shown))
+  expect judges.has(terminal.state.column)
+  expect judges == List.filled_by(judges.size, at => Size(judges[0] + at))
+  expect judges.size == family.cousins.size
+    or heading.starts_with(
+      "Shares, views {judges[0] + 1}-{judges[0] + judges.size} of {family.cousins.size} "
+    )
+}
+
+type Width = Int where 50 <= it <= 130
+type Height = Int where 14 <= it <= 40
+
+test "wherever any table is scrolled to, each figure is under the right names" (
+  seed: Int,
+  cousins: CousinCount,
+  lots: LotCount,
+  size: (Width, Height),
+  cursor: (u8, u8),
+) {
+  var terminal = showing(drawn_family(seed, cousins, lots), size.0, size.1)
+  terminal.state.move_by(cursor.0 % terminal.state.family.places().size, cursor.1 % cousins)
+  expect_true_figures(edit terminal)
+}
+
+test "the figures stay under the right names as the cursor crosses a large table" {
+  var terminal = showing(drawn_family(1, 14, 20))
+  for _ in 0..14 {
+    expect_true_figures(edit terminal)
+    _ = terminal.press(right + down.repeat(3))
+  }
+
+  screen = terminal.press("")
+  expect screen.contains("‹") and screen.contains("-14 of 14") and not screen.contains("to C0 ")
+}
+
+type SmallWidth = Int where 20 <= it <= 80
+type SmallHeight = Int where 4 <= it <= 24
+
+test "a broken promise is pointed out on a small screen too" (
+  columns: SmallWidth,
+  rows: SmallHeight,
+) {
+  var terminal = with_proposal()
+  _ = terminal.press("s{end}s{up}{right}g")
+  terminal.session.resize((Int(columns), Int(rows)))
+  expect terminal.press("").contains("! Promise broken")
 }
