@@ -35,8 +35,6 @@ pub fn propose(scores: Scores) -> List<Size> {
     if found < least { (holders, least) = (candidate, found) }
   }
 
-  deal_unwanted(scores, edit holders)
-
   // The claims rest on the steps from here on, so the ones above are free to change.
   settle(scores, edit holders)
   prove keeps_promise(scores, holders) by { settled_keeps_promise(scores, holders) }
@@ -44,8 +42,14 @@ pub fn propose(scores: Scores) -> List<Size> {
     invariant is_division(scores, holders)
     invariant keeps_promise(scores, holders) and wastes_nothing(scores, holders)
 
-    holders = ease_envy(scores, holders) else return holders
+    holders = ease_envy(scores, holders) else break
   }
+
+  // This comes last, since easing the envy changes who has the fewest lots.
+  spec eased = holders
+  deal_unwanted(scores, edit holders)
+  proof unwanted_lots_are_harmless(scores, eased, holders)
+  holders
 }
 
 fn attempt(scores: Scores, seed: Int) -> List<Size> {
@@ -128,10 +132,19 @@ fn is_acceptable(scores: Scores, holders: [Size]) -> Bool {
   true
 }
 
+// The two divisions differ only in lots that have no points at all.
+spec fn agree_on_wanted(scores: Scores, first: [Size], second: [Size]) -> Bool {
+  first.size == second.size and every lot in 0..first.size {
+    every cousin in 0..scores.cousin_count {
+      if score(scores, lot, cousin) > 0 { first[lot] == second[lot] }
+    }
+  }
+}
+
 // Each lot that has no points at all goes to whoever has the fewest lots.
 fn deal_unwanted(scores: Scores, edit holders: List<Size>) {
   proved require is_division(scores, holders)
-  claim is_division(scores, holders)
+  claim is_division(scores, holders) and agree_on_wanted(scores, old holders, holders)
 
   var counts = List.filled(scores.cousin_count, 0)
   for lot, holder in holders {
@@ -315,4 +328,30 @@ proof fn settled_is_fair(scores: Scores, holders: [Size], judge: Int, holder: In
 proof fn worth_scaled(scores: Scores, holders: [Size], judge: Int, holder: Int, factor: Int) {
   claim range_list(0, holders.size).sum(lot => factor * part(scores, holders, judge, holder, lot))
     == factor * worth(scores, holders, judge, holder)
+}
+
+// A lot that has no points adds nothing to any share, so it's never the one that ends the envy.
+proof fn unwanted_lots_are_harmless(scores: Scores, before: [Size], after: [Size]) {
+  require is_division(scores, before),
+    is_division(scores, after),
+    agree_on_wanted(scores, before, after)
+  require keeps_promise(scores, before), wastes_nothing(scores, before)
+  claim keeps_promise(scores, after) and wastes_nothing(scores, after)
+
+  prove every judge in 0..scores.cousin_count {
+    every holder in 0..scores.cousin_count { is_fair_to(scores, after, judge, holder) }
+  } by {
+    same_worth(scores, before, after, judge, judge)
+    same_worth(scores, before, after, judge, holder)
+    prove is_fair_to(scores, before, judge, holder)
+  }
+}
+
+proof fn same_worth(scores: Scores, before: [Size], after: [Size], judge: Int, holder: Int) {
+  require agree_on_wanted(scores, before, after)
+  claim worth(scores, after, judge, holder) == worth(scores, before, judge, holder)
+
+  prove every lot in range_list(0, before.size) {
+    part(scores, after, judge, holder, lot) == part(scores, before, judge, holder, lot)
+  }
 }

@@ -89,6 +89,7 @@ test "the search ends, and a plain model agrees that it keeps the promise" (
   holders = propose(scores)
   expect holders.size == lots and holders.all(holder => holder < cousins)
   expect worst_envy(scores, holders, removes_one: true) == 0
+  expect is_dealt_evenly(scores, holders)
   expect propose(scores) == holders
 }
 
@@ -112,4 +113,21 @@ test "it nearly always avoids envy altogether where that can be done" {
   }
 
   expect possible >= 50 and found * 10 >= possible * 9
+}
+
+// Nobody could have taken a lot that has no points off its holder, and still had fewer lots.
+fn is_dealt_evenly(scores: Scores, holders: [Size]) -> Bool {
+  counts = List.filled_by(scores.cousin_count, cousin => holders.count(holder => holder == cousin))
+  for lot, holder in holders {
+    if scores.lots[lot].sum() == 0 and counts.any(count => count + 1 < counts[holder]) {
+      return false
+    }
+  }
+
+  true
+}
+
+test "a lot that nobody wants goes to whoever has the fewest once the envy is eased" {
+  scores = scores_of([[3, 0, 0, 0, 16, 17, 6, 0, 58, 0], [2, 0, 0, 11, 0, 0, 1, 0, 51, 35]])
+  expect is_dealt_evenly(scores, propose(scores))
 }
