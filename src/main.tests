@@ -65,6 +65,35 @@ test "a table that can't be saved is warned of, and printed at the end" {
   expect Stdout.out.contains("Not saved") and Stdout.out.contains(`"Ada"`)
 }
 
+type Ending = quit | interrupt | terminate | hang_up
+
+test "however the run ends, a save that failed gets a last try, or else the table is printed" {
+  run_as_written()
+  Fs.files["family.json"] = copy example
+  var expected = table_file.open("family.json").1
+  expected.add_cousin("Zoe")
+
+  // Only the first save fails unless the disk is full, and the run ends before the retry is due.
+  is_full = each(false, true)
+  if is_full { Fs.free_bytes = 0 } else { Fs.failing_syncs = 1 }
+  Stdin.after(1s, "AZoe\r\r")
+  match each(Ending.all) {
+    :quit => Stdin.after(2s, "q")
+    :interrupt => Stdin.after(2s, "\x03")
+    :terminate => Signals.after(2s, :term)
+    :hang_up => Signals.after(2s, :hup)
+  }
+
+  code = main()
+  expect Stdout.out.contains("Not saved")
+  if is_full {
+    expect code == 1 and Stdout.out.ends_with(table_file.encode(expected) + "\n")
+    expect Fs.files["family.json"] == example
+  } else {
+    expect table_file.open("family.json").1 == expected
+  }
+}
+
 const up_to_proposal = "AAda\r\raAlbum\r\r100p"
 
 test "w writes the lists, and --print prints the same" {

@@ -94,6 +94,33 @@ test "every kind of change reaches the file at once, and so does undoing it" wit
   })
 }
 
+test "whatever fails during a save, the file holds the table from before or after" with scenarios {
+  scenarios.run(main.main, autostart: false, () => {
+    var family = Family.new()
+    family.add_cousin("Ada")
+    before = table_file.encode(family) + "\n"
+    family.add_cousin("Ben")
+    after = table_file.encode(family) + "\n"
+
+    app = open_table()
+    press(app, "AAda\r", "Added Ada")
+    simulate(() => {
+      app.type_text("Ben\r\rq")
+      _ = app.wait_for_exit(1m)
+    })
+
+    // An exit code of 0 says that the table is safe.
+    is_promised = app.exit_code() == 0
+    power_loss()
+    expect read_file("family.json") == after
+      or (read_file("family.json") == before and not is_promised)
+
+    // Nothing that the failure left behind stops the next run from saving.
+    press(open_table(), "ACleo\r", "Added Cleo")
+    expect is_saved("Ada") and is_saved("Cleo")
+  })
+}
+
 test "a save that failed is tried again without another key" with scenarios {
   scenarios.run(main.main, autostart: false, () => {
     app = open_table()

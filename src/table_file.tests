@@ -1,5 +1,6 @@
 import system { FakeDisk }
 import ./family { Damage, Place }
+import ./samples { drawn_family }
 
 with Fs, Disk, FileInfo, FileControl = FakeDisk.new()
 
@@ -76,6 +77,58 @@ test "after a save fails at any step, the file is whole and the next save works"
   expect open("family.json").1 == before or open("family.json").1 == family
 
   family.add_cousin("Dev")
+  file.save(family)
+  expect open("family.json").1 == family
+}
+
+type CousinCount = Int where 1 <= it <= 4
+type LotCount = Int where 1 <= it <= 6
+
+test "any table reads back whole, whatever its names" (
+  seed: Int,
+  cousins: CousinCount,
+  lots: LotCount,
+  typed: Text,
+  is_divided: Bool,
+) {
+  var (file, _) = open("family.json")
+  var family = drawn_family(seed, cousins, lots)
+  for text in [typed, `Zoë's "big" \ album 📷`] {
+    name = Name.of(text) else continue
+    family.add_cousin(name) catch :name_taken(_) {}
+    family.add_keepsake(name) catch :name_taken(_) {}
+  }
+
+  if not is_divided { family.remove_cousin(0) }
+  file.save(family)
+  expect open("family.json").1 == family
+}
+
+test "a file that can't be read isn't taken for an empty table" {
+  Fs.files["family.json"] = copy sample.bytes
+  Fs.denied = ["family.json"]
+  expect open("family.json") fails io.Error { reason: :denied, .. }
+}
+
+test "whatever is put in the file during a run stays there" {
+  var (file, family) = if each(true, false) { open_with(sample) } else { open("family.json") }
+  family.add_cousin("Cleo")
+  if each(true, false) { file.save(family) }
+
+  other = each("shopping list", "", sample.replace("Ben", "Bea"))
+  Fs.files["family.json"] = copy other.bytes
+  family.add_cousin("Dev")
+
+  // A failed save is tried again, and mustn't by then count the file as its own.
+  for _ in 0..3 {
+    expect file.save(family) fails ChangedElsewhere {}
+    expect Fs.files["family.json"] == other
+  }
+}
+
+test "a file that's removed during a run is written again" {
+  var (file, family) = open_with(sample)
+  io.remove("family.json")
   file.save(family)
   expect open("family.json").1 == family
 }
