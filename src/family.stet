@@ -159,8 +159,6 @@ pub fn Family.places(self) -> List<Place> {
 
   var places = List<Place>()
   for lot in 0..@lots.size {
-    invariant every place: Place { places.has(place) == (@has(place) and place.lot < lot) }
-
     for at in 0..@lots[lot].keepsakes.size {
       invariant every place: Place {
         places.has(place)

@@ -315,7 +315,11 @@ proof fn settled_is_fair(scores: Scores, holders: [Size], judge: Int, holder: In
       lot => held * part(scores, holders, judge, holder, lot),
       lot => (theirs - 1) * part(scores, holders, holder, holder, lot),
     )
+
+    // The left sum is `held * theirs`.
     worth_scaled(scores, holders, judge, holder, held)
+
+    // The right sum is `(theirs - 1) * held`.
     worth_scaled(scores, holders, holder, holder, theirs - 1)
 
     // That leaves a share that's worth nothing to its holder, who'd have handed over any lot in it
@@ -343,15 +347,10 @@ proof fn unwanted_lots_are_harmless(scores: Scores, before: [Size], after: [Size
   } by {
     same_worth(scores, before, after, judge, judge)
     same_worth(scores, before, after, judge, holder)
-    prove is_fair_to(scores, before, judge, holder)
   }
 }
 
 proof fn same_worth(scores: Scores, before: [Size], after: [Size], judge: Int, holder: Int) {
   require agree_on_wanted(scores, before, after)
   claim worth(scores, after, judge, holder) == worth(scores, before, judge, holder)
-
-  prove every lot in range_list(0, before.size) {
-    part(scores, after, judge, holder, lot) == part(scores, before, judge, holder, lot)
-  }
 }
