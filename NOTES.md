@@ -8,6 +8,8 @@
   nobody loses out by being halfway through.
 - **What is printing?** For now it's plain text, with a page for each list, for the family to send
   to a printer. The program doesn't talk to a printer itself.
+- **Does half of an entry count as typed, under rule 7?** For now, no: digits or a name that haven't
+  been entered are dropped by Ctrl-C or a signal, since the 4 of a 45 would replace good points.
 
 ## Rules that must always hold
 1. Once the keepsakes are divided, every lot goes to exactly one cousin.
@@ -35,4 +37,4 @@
 - Undo goes back as far as the start of this run.
 - If something else has changed the file, the program doesn't save over it. Whenever a save fails,
   the screen says so and the save is tried again. If it still fails at the end, the table is printed
-  on standard output, and the exit code is 1.
+  on standard output, and the exit code is 1, unless a signal ended the run.

@@ -49,18 +49,43 @@ be envy that breaks the promise.
 - Once there's a division, every lot goes to exactly one cousin, and nobody ever has more than a
   hundred points spent. A saved file is checked for both as it's read.
 - Proposing, swapping and giving move only whole lots, so they never separate a tied set.
+- Each change to the table leaves the other sets, holders, points, names and choices of copy as they
+  were, except that removing a cousin sets the division aside. One that's refused changes nothing.
+  Which change a key makes, and to which cell, is only tested.
+- Points are refused just when they'd go over a hundred, and a name just when it's taken. Which
+  spellings count as one name is only tested.
 - Every proposal keeps the promise, and never hands a lot to a cousin who gave it no points while
   another wants it. A proposal is refused only if there are no cousins, or someone has points left.
-- The worth of each share to each cousin, and whether it breaks the promise, are worked out correctly
-  for the table as it now is. Drawing them and wording the warning are only tested.
-- Each lot is picked for its holder's packing list once, and for nobody else's, and nobody is picked
-  for a copy of their own original. Turning that into pages is only tested.
+- For the table as it now is, these are worked out correctly: what each share is worth to each
+  cousin, whether they envy it, whether that breaks the promise, and which of its lots they value
+  most. Drawing them is only tested.
+- The list of breaches, which the warning on the screen and the printed one both come from, has
+  every pair of cousins between whom the promise is broken, and no other. There's one more sheet to
+  print just when the promise is broken. The wording, and that all of the list gets onto that sheet,
+  are only tested.
+- Each lot is picked for its holder's packing list once, and for nobody else's. A cousin is picked
+  for a copy just when they asked for one, or gave it points and didn't turn it down, and never for
+  their own original. Turning that into pages is only tested.
+- Every change, an undo included, marks the table as needing a save, and only a save of that table
+  which succeeded clears the mark. Nothing else writes to the disk, apart from `w`. That a save is
+  then started, and what it leaves in the file, are only tested.
+- Every change can be undone, and an undo brings back exactly the table from before it.
+
+These cover the calls that return. Indexes and arithmetic are checked at run time, and so is each
+name, for being one printable line.
 
 ## What's only tested
-The screen and its keys, undo, saving (with a full disk, a power cut and two runs at once), and that
-the search for a proposal ends. It takes about half a second for 30 cousins and 2,000 keepsakes. It
-usually finds a division with no envy at all if there is one, but it can miss it. Indexes and
-arithmetic are checked at run time.
+- **The screen,** by examples and on random tables: each figure against the names beside and above
+  it, wherever the table is scrolled to, and each sentence about envy against a plain model.
+- **The printed pages,** which are read back on random tables: the boxes against the table, the
+  copies to make against the boxes, and the warning sheet against that model.
+- **Saving:** that each kind of change and its undoing reach the file at once, that a table reads
+  back whole, and that a file which can't be read, or which something else has changed, is left
+  alone. It's tried with a full or failing disk, a kill or a power cut during a save, each way of
+  ending a run, and two runs at once.
+- **The search for a proposal:** that it ends, that it always gives the same answer, and that lots
+  with no points go to whoever has the fewest. It takes about half a second for 30 cousins and 2,000
+  keepsakes. It usually finds a division with no envy at all if there is one, but it can miss it.
 
 ## The code
 | In src/ | What it has |
@@ -71,3 +96,4 @@ arithmetic are checked at run time.
 | packing.stet, wording.stet | The printed lists, and the sentences about envy |
 | app.stet, view.stet, grid.stet | The interface's state, its keys and its drawing |
 | table_file.stet, main.stet | Saving, and the command line |
+| samples.tests | Random tables and a plain model of envy, for the tests |
