@@ -146,3 +146,22 @@ test "the example is ready to divide, as the README shows" {
   expect main() == 0
   expect table_file.open("family.json").1.holders() == [0, 1, 2, 3, 3, 1, 2, 3, 0]
 }
+
+// Runs the program on the example, with a pause after each burst of keys, and ends it by Ctrl-C.
+// Returns the table that it leaves in the file.
+fn example_after(bursts: [Text]) -> Family {
+  run_as_written()
+  Fs.files["family.json"] = copy example
+  for at, keys in bursts { Stdin.after(1s * (at + 1), keys) }
+  Stdin.after(1s * (bursts.size + 1), "\x03")
+  expect main() == 130
+  table_file.open("family.json").1
+}
+
+// A terminal sends Alt and a key as Esc and that key.
+const alt = "\x1b"
+
+test "Alt-Backspace in a name doesn't drop the name, or clear the points behind it" {
+  family = example_after(["aTin ", "{alt}\x7f", "box\r"])
+  expect family.points_left(0) == 0 and family.places().size == 11
+}
