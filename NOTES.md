@@ -34,6 +34,7 @@
 - A choice about a copy stays through swaps and changes of points.
 - A division that breaks the promise can still be printed, behind a sheet that says so.
 - No two cousins, and no two keepsakes, have the same name, whatever its case. A name is one line.
+- A key that's pressed with Alt is never a command, and never counts as Esc.
 - Undo goes back as far as the start of this run.
 - If something else has changed the file, the program doesn't save over it. Whenever a save fails,
   the screen says so and the save is tried again. If it still fails at the end, the table is printed

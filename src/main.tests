@@ -166,13 +166,8 @@ test "Alt-Backspace in a name doesn't drop the name, or clear the points behind 
   expect family.points_left(0) == 0 and family.places().size == 11
 }
 
-// These are left out because after Esc they begin a longer sequence, as [ does for an arrow.
-const sequence_starts = "[O"
-
 test "no key that's pressed with Alt changes the table, wherever it's pressed" {
   key = Char(u8(each(0x20..=0x7f)))
-  if sequence_starts.chars.any(start => start == key) { return }
-
   Fs.files["family.json"] = copy example
   var proposed = table_file.open("family.json").1
   proposed.divide()
