@@ -87,6 +87,17 @@ test "too many points are refused, and the cell and the cursor stay as they were
   expect not terminal.press(down).contains("has only")
 }
 
+test "what isn't a whole number of points is refused, and isn't taken for another number" {
+  var terminal = with_names()
+  expect terminal.press("7\r{up}{each("2.5", ".5", "1/2", "1000")}\r").contains("Album 7 ·")
+  expect terminal.state.notice.is_warning and terminal.state.row == 0
+}
+
+test "Tab doesn't run two numbers together" {
+  var terminal = with_names()
+  expect terminal.press("5\t4\r").contains("Album 5 4")
+}
+
 test "points can be nudged, corrected, canceled and cleared" {
   var terminal = with_names()
   expect terminal.press("-+++-").contains("Album 2 ·")
