@@ -93,6 +93,34 @@ test "what isn't a whole number of points is refused, and isn't taken for anothe
   expect terminal.state.notice.is_warning and terminal.state.row == 0
 }
 
+// Keys that could be meant as part of a number. None of them is a command.
+const number_keys = "0001234567899.,/ %oOk½"
+
+type NumberKeys = List<u8> where it.size <= 6
+
+test "whatever is typed into a cell, it gets just that number, or a warning and no change" (
+  first: u8,
+  rest: NumberKeys,
+) {
+  keys = number_keys.char_list()
+  var typed = "{"0123456789.,".char_list()[first % 12]}"
+  for choice in rest { typed.push_char(keys[choice % keys.size]) }
+
+  // Most long entries aren't numbers, so each beginning of it is tried too.
+  var entry = ""
+  for key in typed.chars {
+    entry.push_char(key)
+    var terminal = with_names()
+    _ = terminal.press("7\r{up}{entry}\r")
+    points = terminal.state.family.lots[0].keepsakes[0].marks[0].points
+    if entry.trim().to_int() is some(meant) and meant <= 100 {
+      expect points == meant and not terminal.state.notice.is_warning
+    } else {
+      expect points == 7 and terminal.state.notice.is_warning
+    }
+  }
+}
+
 test "Tab doesn't run two numbers together" {
   var terminal = with_names()
   expect terminal.press("5\t4\r").contains("Album 5 4")
