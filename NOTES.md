@@ -30,7 +30,8 @@
   and removing a cousin sets it aside.
 - If two lots with different holders are tied, the set goes to the holder of the one chosen first.
   A keepsake that's untied stays with its holder.
-- Points that would take a cousin over a hundred are refused, and the cell stays as it was.
+- Points that would take a cousin over a hundred are refused, and the cell stays as it was. So is an
+  entry that isn't a whole number, such as 2.5.
 - A choice about a copy stays through swaps and changes of points.
 - A division that breaks the promise can still be printed, behind a sheet that says so.
 - No two cousins, and no two keepsakes, have the same name, whatever its case. A name is one line.

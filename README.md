@@ -33,7 +33,7 @@ be envy that breaks the promise.
 
 | Key | What it does |
 |-|-|
-| Arrows | Move about the table |
+| Arrows, Tab | Move about the table |
 | `A`, `R`, `X` | Add, rename or remove cousins |
 | `a`, `r`, `x` | Add, rename or remove keepsakes |
 | `0`-`9`, `+`, `-`, Delete | Change the points in a cell |

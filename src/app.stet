@@ -6,9 +6,6 @@ import ./family { Family, Name, Place, Refusal }
 import ./packing
 import ./wording
 
-// A hundred has three digits.
-const max_digits = 3
-
 // What a name is being asked for.
 pub table Question | title: Str {
   new_keepsake     | "Add keepsakes"
@@ -43,8 +40,8 @@ pub type App {
   // The cursor, which is on a keepsake and a cousin whenever the table has any.
   pub readonly row: Size = 0,
   pub readonly column: Size = 0,
-  // Digits that have been typed into the cell, and not yet entered.
-  pub readonly digits: Text = "",
+  // What has been typed into the cell, and not yet entered. It may not be a number.
+  pub readonly entry: Text = "",
   pub readonly pick: Pick? = none,
   pub readonly question: Question? = none,
   pub page: Page? = none,
@@ -124,27 +121,31 @@ pub fn App.undo(edit self) {
   @tell("Undone.")
 }
 
-pub fn App.type_digit(edit self, digit: Char) {
+pub fn App.type_in_cell(edit self, char: Char) {
   if @place() is none or @cousin() is none { return @warn("Add a cousin and a keepsake first.") }
-  if @digits == "0" { @digits.clear() }
-  if @digits.size < max_digits { @digits.push_char(digit) }
+  @entry.push_char(char)
 }
 
 pub fn App.cancel(edit self) {
-  @digits.clear()
+  @entry.clear()
   @pick = none
 }
 
-// Puts any digits that were typed into the cell, and returns false if they were refused.
-pub fn App.enter_digits(edit self) -> Bool {
-  if @digits.is_empty() { return true }
-  points = replace(edit @digits, "").to_int() else panic("only digits are typed")
-  @set_points(points)
+// Puts any points that were typed into the cell, and returns false if they were refused.
+pub fn App.enter_points(edit self) -> Bool {
+  if @entry.is_empty() { return true }
+  typed = replace(edit @entry, "")
+  if typed.trim().parse_digits(10) is some(number) and Size.of(number) is some(points) {
+    return @set_points(points)
+  }
+
+  @warn("Points are a whole number from 0 to 100, so {typed} wasn't entered.")
+  false
 }
 
-// Takes back a digit that was typed, or else clears the cell.
+// Takes back a key that was typed, or else clears the cell.
 pub fn App.erase(edit self) {
-  if @digits.pop() is none { _ = @set_points(0) }
+  if @entry.pop() is none { _ = @set_points(0) }
 }
 
 pub fn App.nudge_points(edit self, step: Int) {

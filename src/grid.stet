@@ -131,8 +131,8 @@ fn draw_keepsake(
     points = keepsake.marks[cousin].points
     number = if points == 0 { "·" } else { "{points}" }
     is_cursor = row == state.row and cousin == state.column
-    (text, look) = if is_cursor and not state.digits.is_empty() {
-      ("{state.digits}_", Style {})
+    (text, look) = if is_cursor and not state.entry.is_empty() {
+      ("{state.entry}_", Style {})
     } else if lot.holder == cousin {
       ("[{number}]", own_share)
     } else if gets_copy(lot, keepsake, cousin) and (lot.holder is not none or points == 0) {

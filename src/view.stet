@@ -73,23 +73,31 @@ fn verdict(state: App) {
 }
 
 fn table_keys(edit state: App) {
-  for digit in "0123456789".chars {
-    if is_pressed(edit state, :char(digit)) { state.type_digit(digit) }
+  for char in "0123456789.,".chars {
+    if is_pressed(edit state, :char(char)) { state.type_in_cell(char) }
   }
 
   if is_pressed(edit state, :backspace) or is_pressed(edit state, :delete) { state.erase() }
   if is_pressed(edit state, :escape) { state.cancel() }
 
-  // Any other key enters the digits first, and does nothing more if they're refused.
+  // A move or a command enters the points first, and does nothing more if they're refused.
   for (key, rows, columns) in moves(state) {
-    if is_pressed(edit state, key) and state.enter_digits() { state.move_by(rows, columns) }
+    if is_pressed(edit state, key) and state.enter_points() { state.move_by(rows, columns) }
   }
 
   for command in Command.all {
-    if is_pressed(edit state, :char(command.key)) and state.enter_digits() {
+    if is_pressed(edit state, :char(command.key)) and state.enter_points() {
       perform(edit state, command)
     }
   }
+
+  // Any other character joins the entry, since skipping it would turn 1/2 into 12.
+  ui.on_event(event => {
+    :key(:char(char), :plain) = event else return false
+    if state.entry.is_empty() { return false }
+    state.type_in_cell(char)
+    true
+  })
 }
 
 // A notice lasts until the next key.
@@ -107,6 +115,7 @@ fn moves(state: App) -> List<(tui.Key, Int, Int)> {
     (:enter, 1, 0),
     (:left, 0, -1),
     (:right, 0, 1),
+    (:tab, 0, 1),
     (:page_up, -page_rows, 0),
     (:page_down, page_rows, 0),
     (:home, -state.row, 0),
@@ -176,7 +185,7 @@ const help_introduction: List<Text> = [
   "45*     is envied, but wouldn't be without one of its lots",
   "70!     is envied even without its best lot, which breaks the promise",
   "",
-  "Arrows  move, as do Page Up, Page Down, Home and End",
+  "Arrows  move, as do Tab, Page Up, Page Down, Home and End",
   "0-9     type points, and then Enter or an arrow",
   "Delete  clear the points",
   "Esc     cancel the digits, a tie or a swap",
