@@ -491,3 +491,10 @@ test "a broken promise is pointed out on a small screen too" (
   terminal.session.resize((Int(columns), Int(rows)))
   expect terminal.press("").contains("! Promise broken")
 }
+
+test "keepsakes whose names differ only where they're cut short can be told apart" {
+  var terminal = Terminal.new()
+  for number in 1..=8 { _ = terminal.press("ACousin {number}\r\r") }
+  _ = terminal.press("aPhotographs from the farm, 1951\rPhotographs from the farm, 1952\r\r")
+  expect terminal.press("").contains("farm, 1952") and terminal.press(up).contains("farm, 1951")
+}
