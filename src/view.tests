@@ -1,5 +1,5 @@
 // A Session runs the view with no terminal.
-import ./family { Family }
+import ./family { Family, Name }
 import ./samples { drawn_family, envy_sentences, share }
 
 const up = "\x1b[A"
@@ -497,4 +497,38 @@ test "keepsakes whose names differ only where they're cut short can be told apar
   for number in 1..=8 { _ = terminal.press("ACousin {number}\r\r") }
   _ = terminal.press("aPhotographs from the farm, 1951\rPhotographs from the farm, 1952\r\r")
   expect terminal.press("").contains("farm, 1952") and terminal.press(up).contains("farm, 1951")
+}
+
+type Stage = divided | undivided | tying | swapping
+
+test "at any stage, the cell under the cursor has its keepsake and its cousin named in full" (
+  seed: Int,
+  cousins: CousinCount,
+  lots: LotCount,
+  stage: Stage,
+  cursor: (u8, u8),
+) {
+  var family = drawn_family(seed, cousins, lots)
+  for cousin in 0..cousins {
+    family.rename_cousin(cousin, Name("Second cousin once removed {cousin}x"))
+  }
+
+  for row, place in family.places() {
+    family.rename_keepsake(place, Name("Photographs from the farm and the seaside, part {row}x"))
+  }
+
+  if stage is :undivided {
+    family.add_cousin("Gone")
+    family.remove_cousin(cousins)
+  }
+
+  var terminal = showing(family)
+  if stage is :tying { _ = terminal.press("t") }
+  if stage is :swapping { _ = terminal.press("s") }
+  (row, column) = (cursor.0 % family.places().size, cursor.1 % cousins)
+  terminal.state.move_by(row, column)
+
+  screen = terminal.press("").replace("\n", " ")
+  expect screen.contains("Photographs from the farm and the seaside, part {row}x")
+  expect screen.contains("Second cousin once removed {column}x")
 }
