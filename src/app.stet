@@ -310,8 +310,19 @@ pub fn App.show_lists(edit self) {
   }
 }
 
-// Suggests the next step, or else describes the cell under the cursor.
-pub fn App.hint(self) -> Text {
+// Describes the cell under the cursor, with its names in full, since the table may cut them short.
+pub fn App.cell_description(self) -> Text? {
+  (place, cousin) = (try @place(), try @cousin())
+  (lot, keepsake) = (@family.lots[place.lot], @family.keepsake(place))
+  values = "{@family.cousins[cousin]} values"
+  holder = lot.holder else return "{values} {keepsake.name} at {keepsake.marks[cousin].points}."
+
+  what = if lot.keepsakes.size == 1 { "it" } else { "its set" }
+  "{keepsake.name} goes to {@family.cousins[holder]}. {values} {what} at {lot.points(cousin)}."
+}
+
+// Suggests the next step, if there is one.
+pub fn App.hint(self) -> Text? {
   match @pick {
     some(:tying(lot)) => return "Press t on what belongs with {wording.lot(@family, lot)}, or Esc."
     some(:swapping(lot)) =>
@@ -333,8 +344,5 @@ pub fn App.hint(self) -> Text {
   }
 
   if not @family.is_divided() { return "Everyone's points are in. Press p for a proposal." }
-
-  // The table may have cut the names short, so this spells them out.
-  lot = (@place() else panic("the table isn't empty")).lot
-  "{wording.destination(@family, lot)}. {@family.cousins[@column]} values it at {@family.lots[lot].points(@column)}."
+  none
 }

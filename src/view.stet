@@ -44,7 +44,7 @@ fn table_page(edit state: App) {
   ui.canvas((edit frame) => grid.draw(edit frame, state))
   if state.family.is_divided() { verdict(state) }
   if state.question is none {
-    if state.notice.text.is_empty() { ui.text(state.hint()) } else { notice(state) }
+    if state.notice.text.is_empty() { guidance(state) } else { notice(state) }
   }
 
   keys = if state.family.is_divided() {
@@ -145,6 +145,11 @@ fn perform(edit state: App, command: Command) {
     :undo => state.undo()
     :quit => ui.quit()
   }
+}
+
+fn guidance(state: App) {
+  if state.cell_description() is some(text) { ui.text(text) }
+  if state.hint() is some(text) { ui.text(text) }
 }
 
 fn notice(state: App) {

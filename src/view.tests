@@ -326,6 +326,9 @@ test "names that are cut short in the table are spelled out below it" {
   screen = terminal.press("Rlheid-Marguerite\r{right}")
   expect screen.contains("Keepsakes Adalheid-… Ben")
   expect screen.contains("Album goes to Adalheid-Marguerite. Ben values it at 10.")
+  expect terminal.press("t{down}t{escape}")
+    .contains("Portrait goes to Adalheid-Marguerite. Ben values its set at 55.")
+  expect terminal.press("X{right}").contains("Adalheid-Marguerite values Portrait at 20.")
 }
 
 fn showing(take family: Family, columns: Int = 80, rows: Int = 24) -> Terminal {
@@ -485,9 +488,11 @@ type SmallHeight = Int where 4 <= it <= 24
 test "a broken promise is pointed out on a small screen too" (
   columns: SmallWidth,
   rows: SmallHeight,
+  has_hint: Bool,
 ) {
   var terminal = with_proposal()
   _ = terminal.press("s{end}s{up}{right}g")
+  if has_hint { _ = terminal.press("-") }
   terminal.session.resize((Int(columns), Int(rows)))
   expect terminal.press("").contains("! Promise broken")
 }
