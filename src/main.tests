@@ -2,6 +2,7 @@
 import sockets { FakeSignals }
 import system { FakeDisk, FakeEnv, FakeLog, FakeStdin, FakeStdout }
 import unix { FakeTerminal }
+import ./samples { drawn_family }
 
 with Env = FakeEnv { vars: Map(), arguments: ["family.json"] },
   Fs, Disk, FileInfo, FileControl = FakeDisk.new(),
@@ -175,4 +176,27 @@ test "no key that's pressed with Alt changes the table, wherever it's pressed" {
   // It's pressed on the table, in a name or on a page. Enter would complete what it had begun.
   opening = each("", "a", "l")
   expect example_after(["p\x1b[C{opening}", "{alt}{key}", "\r"]) == proposed
+}
+
+// Adds a cousin to a table while the disk is full, and quits. Returns what's left to copy from a
+// terminal that keeps the last 1,000 lines, as some do.
+fn scrollback_after_failed_save(family: Family) -> Text {
+  run_as_written()
+  Fs.files["family.json"] = table_file.encode(family).into_bytes()
+  Fs.free_bytes = 0
+  Stdin.after(1s, "AZoe\r\rq")
+  expect main() == 1
+
+  var pane = tui.Pane.new(80, 24, 1000)
+  _ = pane.push(Stdout.out.replace("\n", "\r\n"))
+  var text = ""
+  for row in pane.lines_scrolled - pane.scrollback_size()..pane.lines_scrolled + pane.rows {
+    for run in pane.row(row) { text.add(run.text) }
+  }
+
+  text
+}
+
+test "a family's table that can't be saved doesn't scroll out of reach" {
+  expect scrollback_after_failed_save(drawn_family(1, 6, 25)).contains(`"Zoe"`)
 }
