@@ -200,3 +200,19 @@ fn scrollback_after_failed_save(family: Family) -> Text {
 test "a family's table that can't be saved doesn't scroll out of reach" {
   expect scrollback_after_failed_save(drawn_family(1, 6, 25)).contains(`"Zoe"`)
 }
+
+// A lot has two keepsakes on average.
+type CousinCount = Int where 1 <= it <= 10
+type LotCount = Int where 1 <= it <= 100
+
+test "a table that can't be saved opens whole, once it's copied from the terminal to a file" (
+  seed: Int,
+  cousins: CousinCount,
+  lots: LotCount,
+) {
+  var family = drawn_family(seed, cousins, lots)
+  copied = scrollback_after_failed_save(family)
+  Fs.files["copied.json"] = copy copied.bytes
+  family.add_cousin("Zoe")
+  expect table_file.open("copied.json").1 == family
+}
