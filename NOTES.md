@@ -39,4 +39,5 @@
 - Undo goes back as far as the start of this run.
 - If something else has changed the file, the program doesn't save over it. Whenever a save fails,
   the screen says so and the save is tried again. If it still fails at the end, the table is printed
-  on standard output, and the exit code is 1, unless a signal ended the run.
+  on standard output as one line, which opens again if it's copied into a file. The exit code is
+  then 1, unless a signal ended the run.

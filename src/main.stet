@@ -120,7 +120,8 @@ fn main() -> u8 {
   }
 
   state.save() catch e {
-    Console.print(table_file.encode(state.app.family))
+    // The file's own layout has so many lines that the first would scroll out of reach.
+    Console.print(table_file.encode_on_one_line(state.app.family))
     return io.report(1, "albums: can't save the table, so it's printed above: {e}")
   }
 

@@ -88,7 +88,7 @@ test "however the run ends, a save that failed gets a last try, or else the tabl
   code = main()
   expect Stdout.out.contains("Not saved")
   if is_full {
-    expect code == 1 and Stdout.out.ends_with(table_file.encode(expected) + "\n")
+    expect code == 1 and Stdout.out.ends_with(table_file.encode_on_one_line(expected) + "\n")
     expect Fs.files["family.json"] == example
   } else {
     expect table_file.open("family.json").1 == expected

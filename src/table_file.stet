@@ -24,8 +24,10 @@ pub fn open(path: Path) -> (TableFile, Family) {
 
 pub fn TableFile.exists(self) -> Bool { @known is not none }
 
-pub fn encode(family: Family) -> Text {
-  json.pretty(json.encode(Saved { cousins: family.cousins, lots: family.lots }))
+pub fn encode(family: Family) -> Text { json.pretty(encode_on_one_line(family)) }
+
+pub fn encode_on_one_line(family: Family) -> Text {
+  json.encode(Saved { cousins: family.cousins, lots: family.lots })
 }
 
 pub data ChangedElsewhere {}
