@@ -108,6 +108,12 @@ test "w writes the lists, and --print prints the same" {
   expect main() == 0 and Stdout.out.ends_with(written)
 }
 
+test "w writes nothing unless the lists are showing" {
+  run_as_written()
+  Stdin.after(1s, "{up_to_proposal}w?wqq")
+  expect main() == 0 and not Fs.files.has("packing-lists.txt")
+}
+
 test "--print fails if there's no file" {
   Env.arguments.push("--print")
   Stdin.after(1s, "q")  // This ends the run if the option is damaged.

@@ -66,6 +66,11 @@ test "when everyone wants just the one portrait, the others get the rest" {
   expect holders.sorted() == [0, 1, 2]
 }
 
+test "leaving nobody with nothing comes before having less envy" {
+  // If the first cousin went without, only they would be envious, and by less in all.
+  expect propose(scores_of([[100, 0, 0], [90, 10, 0], [0, 90, 10]])) == [0, 1, 2]
+}
+
 test "lots that nobody wants even out the number of lots" {
   expect propose(scores_of([[50, 50, 0, 0, 0, 0], [0, 0, 100, 0, 0, 0]])) == [0, 0, 1, 1, 0, 1]
 }

@@ -132,3 +132,26 @@ test "a file that's removed during a run is written again" {
   file.save(family)
   expect open("family.json").1 == family
 }
+
+test "the table never takes two spellings of a name that would stop its file from opening" {
+  var (file, family) = open("family.json")
+  spellings = [
+    "Zoë",
+    "ZOË",
+    "Zoe\u{308}",
+    " Zoë",
+    "Zoe",
+    "Straße",
+    "STRASSE",
+    "Οδυσσεύς",
+    "ΟΔΥΣΣΕΎΣ",
+  ]
+  for text in spellings {
+    family.add_cousin(Name(text)) catch :name_taken(_) {}
+    family.add_keepsake(Name(text)) catch :name_taken(_) {}
+  }
+
+  expect family.cousins[..2] == ["Zoë", "Zoe"]
+  file.save(family)
+  expect open("family.json").1 == family
+}
