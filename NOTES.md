@@ -10,6 +10,23 @@
   to a printer. The program doesn't talk to a printer itself.
 - **Does half of an entry count as typed, under rule 7?** For now, no: digits or a name that haven't
   been entered are dropped by Ctrl-C or a signal, since the 4 of a 45 would replace good points.
+- **May a table that can't be saved go to a second file?** For now it's only printed. So the changes
+  made under the "Not saved" warning are lost if the window is closed, or if the table is longer
+  than the terminal keeps: 1,000 lines hold about 500 keepsakes for eight cousins. A rescue file
+  would keep rule 7 unless the disk is full, but the program would need leave to write one.
+- **Must everyone get something that they want, whenever that can be done?** For now the search
+  prefers that, but can miss it. With points of 44 0 56 0 0, 0 0 0 0 100, 18 82 0 0 0 and
+  0 42 0 0 58, the fourth cousin gets only the lot that nobody wants. The search could start from a
+  division that serves as many as possible, which would change some proposals and can add envy.
+- **Which lot is removed from an envied share?** For now it's the one that the envious cousin values
+  most. If it had to work for any lot, no method is known that always finds such a division.
+- **Should the lists warn that someone has points left?** For now they don't. A cousin who's added
+  after the division has no points, so envies nobody, and an empty box is printed for them.
+- **Should removing a cousin who holds nothing set the division aside?** For now it does, hand swaps
+  and all, and only `u` in the same run brings it back. It could be kept in that case.
+- **Are names that only look alike the same?** For now, no: a doubled space or an invisible character
+  makes another name, and a name can be just an invisible character. Refusing those would also
+  refuse any saved file that has them.
 
 ## Rules that must always hold
 1. Once the keepsakes are divided, every lot goes to exactly one cousin.

@@ -52,8 +52,9 @@ be envy that breaks the promise.
 - Each change to the table leaves the other sets, holders, points, names and choices of copy as they
   were, except that removing a cousin sets the division aside. One that's refused changes nothing.
   Which change a key makes, and to which cell, is only tested.
-- Points are refused just when they'd go over a hundred, and a name just when it's taken. Which
-  spellings count as one name is only tested.
+- A number of points is refused just when it would take the cousin over a hundred, and a printable
+  name just when it's taken. Reading the number from the keys, and which spellings count as one
+  name, are only tested.
 - Every proposal keeps the promise, and never hands a lot to a cousin who gave it no points while
   another wants it. A proposal is refused only if there are no cousins, or someone has points left.
 - For the table as it now is, these are worked out correctly: what each share is worth to each
@@ -66,9 +67,10 @@ be envy that breaks the promise.
 - Each lot is picked for its holder's packing list once, and for nobody else's. A cousin is picked
   for a copy just when they asked for one, or gave it points and didn't turn it down, and never for
   their own original. Turning that into pages is only tested.
-- Every change, an undo included, marks the table as needing a save, and only a save of that table
-  which succeeded clears the mark. Nothing else writes to the disk, apart from `w`. That a save is
-  then started, and what it leaves in the file, are only tested.
+- Every change, an undo included, marks the table as needing a save, and a save clears the mark only
+  if it succeeded for that table. Nothing else writes to the disk, apart from `w`. That a save is
+  then started, that nothing else clears the mark, and what a save leaves in the file, are only
+  tested.
 - Every change can be undone, and an undo brings back exactly the table from before it.
 
 These cover the calls that return. Indexes and arithmetic are checked at run time, and so is each
@@ -76,16 +78,21 @@ name, for being one printable line.
 
 ## What's only tested
 - **The screen,** by examples and on random tables: each figure against the names beside and above
-  it, wherever the table is scrolled to, and each sentence about envy against a plain model.
+  it, wherever the table is scrolled to, each sentence about envy against a plain model, and that
+  the cell under the cursor is named in full.
+- **The keys:** that a cell gets just the number that was typed, and that no key with Alt changes
+  the table.
 - **The printed pages,** which are read back on random tables: the boxes against the table, the
   copies to make against the boxes, and the warning sheet against that model.
 - **Saving:** that each kind of change and its undoing reach the file at once, that a table reads
   back whole, and that a file which can't be read, or which something else has changed, is left
   alone. It's tried with a full or failing disk, a kill or a power cut during a save, each way of
-  ending a run, and two runs at once.
+  ending a run, and two runs at once. A table that's printed because it can't be saved is copied
+  back from a terminal and opened.
 - **The search for a proposal:** that it ends, that it always gives the same answer, and that lots
   with no points go to whoever has the fewest. It takes about half a second for 30 cousins and 2,000
   keepsakes. It usually finds a division with no envy at all if there is one, but it can miss it.
+  It can also leave a cousin with nothing that they want, where another division wouldn't.
 
 ## The code
 | In src/ | What it has |
