@@ -12,7 +12,7 @@
   been entered are dropped by Ctrl-C or a signal, since the 4 of a 45 would replace good points.
 - **May a table that can't be saved go to a second file?** For now it's only printed. So the changes
   made under the "Not saved" warning are lost if the window is closed, or if the table is longer
-  than the terminal keeps: 1,000 lines hold about 500 keepsakes for eight cousins. A rescue file
+  than the terminal keeps: 1,000 lines hold about 400 keepsakes for eight cousins. A rescue file
   would keep rule 7 unless the disk is full, but the program would need leave to write one.
 - **Must everyone get something that they want, whenever that can be done?** For now the search
   prefers that, but can miss it. With points of 44 0 56 0 0, 0 0 0 0 100, 18 82 0 0 0 and
