@@ -1,15 +1,6 @@
 # Notes
 
 ## Open questions about the spec
-- **Who gets a copy?** The spec says that everyone can have copies, but not who does. For now a
-  cousin gets a copy of each keepsake that they gave points to and didn't get, and can ask for any
-  other copy or turn one down.
-- **Must all hundred points be spent?** For now, yes: nothing is proposed until they are, so that
-  nobody loses out by being halfway through.
-- **What is printing?** For now it's plain text, with a page for each list, for the family to send
-  to a printer. The program doesn't talk to a printer itself.
-- **Does half of an entry count as typed, under rule 7?** For now, no: digits or a name that haven't
-  been entered are dropped by Ctrl-C or a signal, since the 4 of a 45 would replace good points.
 - **May a table that can't be saved go to a second file?** For now it's only printed. So the changes
   made under the "Not saved" warning are lost if the window is closed, or if the table is longer
   than the terminal keeps: 1,000 lines hold about 400 keepsakes for eight cousins. A rescue file
@@ -18,15 +9,10 @@
   prefers that, but can miss it. With points of 44 0 56 0 0, 0 0 0 0 100, 18 82 0 0 0 and
   0 42 0 0 58, the fourth cousin gets only the lot that nobody wants. The search could start from a
   division that serves as many as possible, which would change some proposals and can add envy.
-- **Which lot is removed from an envied share?** For now it's the one that the envious cousin values
-  most. If it had to work for any lot, no method is known that always finds such a division.
 - **Should the lists warn that someone has points left?** For now they don't. A cousin who's added
   after the division has no points, so envies nobody, and an empty box is printed for them.
 - **Should removing a cousin who holds nothing set the division aside?** For now it does, hand swaps
   and all, and only `u` in the same run brings it back. It could be kept in that case.
-- **Are names that only look alike the same?** For now, no: a doubled space or an invisible character
-  makes another name, and a name can be just an invisible character. Refusing those would also
-  refuse any saved file that has them.
 
 ## Rules that must always hold
 1. Once the keepsakes are divided, every lot goes to exactly one cousin.
@@ -38,6 +24,8 @@
 7. What we've typed isn't lost, and a file that the program can't read is never overwritten.
 
 ## Other rules
+- Nothing is proposed until everyone has spent all hundred points.
+- The lot that's removed from an envied share is the one that the envious cousin values most.
 - Among the divisions that it finds, the program prefers the one in which the fewest cousins get
   nothing that they want, then the one with the least envy, and then the one with the highest product
   of the shares' values. The same table always gives the same proposal.
@@ -49,9 +37,16 @@
   A keepsake that's untied stays with its holder.
 - Points that would take a cousin over a hundred are refused, and the cell stays as it was. So is an
   entry that isn't a whole number, such as 2.5.
+- Digits or a name that haven't been entered are dropped by Ctrl-C or a signal, since the 4 of a 45
+  would replace good points.
+- A cousin gets a copy of each keepsake that they gave points to and didn't get, and can ask for any
+  other copy or turn one down.
 - A choice about a copy stays through swaps and changes of points.
+- Printing is plain text, with a page for each list, for the family to send to a printer.
 - A division that breaks the promise can still be printed, behind a sheet that says so.
 - No two cousins, and no two keepsakes, have the same name, whatever its case. A name is one line.
+  Names that only look alike, as with a doubled space or an invisible character, are different
+  names.
 - A key that's pressed with Alt is never a command, and never counts as Esc.
 - Undo goes back as far as the start of this run.
 - If something else has changed the file, the program doesn't save over it. Whenever a save fails,
