@@ -1,9 +1,11 @@
 // These tests run whole copies of the program on a simulated machine, to kill them and race them.
+import system { FakeDisk }
 import extra/tui
 import server/scenarios {
-  HostProcess, becomes_true, power_loss, read_file, set_disk_fault, start_command,
+  HostProcess, becomes_true, power_loss, read_file, read_file_bytes, set_disk_fault, start_command,
+  write_file,
 }
-import ./family { Family, Place }
+import ./family { Family, Name, Place }
 import ./main
 import ./table_file
 
@@ -144,5 +146,63 @@ test "of two runs that change one file at once, one saves and the other says tha
     } else {
       codes.0 == 1 and codes.1 == 0
     }
+  })
+}
+
+const example: [u8] = embed "../example/family.json"
+
+// What the file holds once something else has added a blank line to it.
+fn touched_example() -> List<u8> { concat([example, "\n"]) }
+
+// Opens the example, has something else touch it, and adds a keepsake, which can't be saved.
+fn with_unsaved(keepsake: Str) -> HostProcess {
+  write_file("family.json", example)
+  app = open_table()
+  write_file("family.json", touched_example())
+  press(app, "a{keepsake}\r\r", "Not saved")
+  app
+}
+
+fn table_in(contents: [u8]) -> Family {
+  with Fs, Disk, FileInfo, FileControl = FakeDisk.new() {
+    Fs.files["copy.json"] = copy contents
+    table_file.open("copy.json").1
+  }
+}
+
+fn example_with(keepsake: Name) -> Family {
+  var family = table_in(example)
+  family.add_keepsake(keepsake)
+  family
+}
+
+fn rescued(number: Int) -> Family? { table_in(try read_file("rescued-tables/{number}.json")) }
+
+test "changes that can't be saved outlast a closed window, and the next rescue" with scenarios {
+  scenarios.run(main.main, autostart: false, () => {
+    first = with_unsaved("Letters")
+    expect screen(first).contains("rescued-tables")
+    first.signal(:hup)
+    _ = first.wait_for_exit(10s)
+    expect read_file_bytes("family.json") == touched_example()
+    expect rescued(1) == example_with("Letters")
+
+    second = with_unsaved("Medals")
+    second.type_text("q")
+    expect second.wait_for_exit(10s) == 1
+    expect rescued(1) == example_with("Letters") and rescued(2) == example_with("Medals")
+    expect second.terminal_output().contains(table_file.encode_on_one_line(example_with("Medals")))
+    expect second.stderr().contains("rescued-tables/2.json")
+  })
+}
+
+test "if no rescue file can be written, it says so, and still prints the table" with scenarios {
+  scenarios.run(main.main, autostart: false, () => {
+    write_file("rescued-tables", "shopping list")
+    app = with_unsaved("Letters")
+    app.type_text("q")
+    expect app.wait_for_exit(10s) == 1 and read_file("rescued-tables") == "shopping list"
+    expect app.terminal_output().contains(table_file.encode_on_one_line(example_with("Letters")))
+    expect app.stderr().contains("no rescue file could be written")
   })
 }
