@@ -92,6 +92,7 @@ test "however the run ends, a save that failed gets a last try, or else the tabl
     expect Fs.files["family.json"] == example
   } else {
     expect table_file.open("family.json").1 == expected
+    expect not io.exists("rescued-tables")
   }
 }
 

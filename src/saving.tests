@@ -1,9 +1,10 @@
 // These tests run whole copies of the program on a simulated machine, to kill them and race them.
 import system { FakeDisk }
+import unix { SignalKind }
 import extra/tui
 import server/scenarios {
   HostProcess, becomes_true, power_loss, read_file, read_file_bytes, set_disk_fault, start_command,
-  write_file,
+  wait, write_file,
 }
 import ./family { Family, Name, Place }
 import ./main
@@ -204,5 +205,116 @@ test "if no rescue file can be written, it says so, and still prints the table" 
     expect app.wait_for_exit(10s) == 1 and read_file("rescued-tables") == "shopping list"
     expect app.terminal_output().contains(table_file.encode_on_one_line(example_with("Letters")))
     expect app.stderr().contains("no rescue file could be written")
+  })
+}
+
+type Ending = keys(Text) | closed_window | signal(SignalKind)
+
+// These are the signals that end a program and can be caught, with two of the real-time ones.
+const fatal_signals: List<SignalKind> = [
+  :hup,
+  :int,
+  :quit,
+  :term,
+  :usr1,
+  :usr2,
+  :alrm,
+  :xcpu,
+  :io,
+  :prof,
+  :vtalrm,
+  :pwr,
+  :rt0,
+  :rt30,
+]
+
+fn endings() -> List<Ending> {
+  var all: List<Ending> = [:keys("q"), :keys("\x03"), :closed_window]
+  for kind in fatal_signals { all.push(:signal(kind)) }
+  all
+}
+
+// Ends the run, and returns the exit code that it should have if its table can't be saved.
+fn end_run(app: HostProcess, ending: Ending) -> Int {
+  match ending {
+    :keys(keys) => {
+      app.type_text(keys)
+      1
+    }
+    :closed_window => {
+      app.close_output()
+      app.signal(:hup)
+      SignalKind.hup.exit_code()
+    }
+    :signal(kind) => {
+      app.signal(kind)
+      kind.exit_code()
+    }
+  }
+}
+
+test "however a run ends, its changes are in a new file, and no file is replaced" with scenarios {
+  (ending, taken) = (each(endings()), each([2, 3], [1, 3], [1, 2]))
+  scenarios.run(main.main, autostart: false, () => {
+    for number in taken { write_file("rescued-tables/{number}.json", "shopping list") }
+    app = with_unsaved("Letters")
+    code = end_run(app, ending)
+    expect app.wait_for_exit(10s) == code
+
+    power_loss()
+    expect read_file_bytes("family.json") == touched_example()
+    for number in 1..=3 {
+      if taken.has(number) {
+        expect read_file("rescued-tables/{number}.json") == "shopping list"
+      } else {
+        expect rescued(number) == example_with("Letters")
+      }
+    }
+  })
+}
+
+// A shell passes a hangup on, so closing a window can send two.
+test "a signal that comes as the run is ending doesn't cost the changes" with scenarios {
+  (ending, next) = (each(Ending.keys("q"), :closed_window, :signal(:int)), each(fatal_signals[..5]))
+  scenarios.run(main.main, autostart: false, () => {
+    app = with_unsaved("Letters")
+    set_disk_fault(:slow(400ms))
+    _ = end_run(app, ending)
+    wait(300ms)
+    app.signal(next)
+    _ = app.wait_for_exit(10s)
+    expect rescued(1) == example_with("Letters")
+  })
+}
+
+test "runs that end at once each rescue their own table" with scenarios {
+  scenarios.run(main.main, autostart: false, () => {
+    names = [Name("Letters"), Name("Medals"), Name("Stamps")]
+    apps = names.map(name => with_unsaved(name))
+    set_disk_fault(:slow(100ms))
+    for app in apps { app.type_text("q") }
+    for at, app in apps {
+      expect app.wait_for_exit(10s) == 1
+      expect [1, 2, 3].any(number => {
+        app.stderr().contains("rescued-tables/{number}.json")
+          and rescued(number) == example_with(names[at])
+      })
+    }
+  })
+}
+
+test "whatever fails during a rescue, a file that it names is whole" with scenarios {
+  scenarios.run(main.main, autostart: false, () => {
+    write_file("rescued-tables/1.json", "shopping list")
+    app = with_unsaved("Letters")
+    simulate(() => {
+      app.type_text("q")
+      _ = app.wait_for_exit(1m)
+    })
+
+    is_promised = app.stderr().contains("rescued in")
+    power_loss()
+    expect read_file("rescued-tables/1.json") == "shopping list"
+    expect rescued(2) == example_with("Letters") or (rescued(2) is none and not is_promised)
   })
 }
