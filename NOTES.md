@@ -1,10 +1,6 @@
 # Notes
 
 ## Open questions about the spec
-- **May a table that can't be saved go to a second file?** For now it's only printed. So the changes
-  made under the "Not saved" warning are lost if the window is closed, or if the table is longer
-  than the terminal keeps: 1,000 lines hold about 400 keepsakes for eight cousins. A rescue file
-  would keep rule 7 unless the disk is full, but the program would need leave to write one.
 - **Must everyone get something that they want, whenever that can be done?** For now the search
   prefers that, but can miss it. With points of 44 0 56 0 0, 0 0 0 0 100, 18 82 0 0 0 and
   0 42 0 0 58, the fourth cousin gets only the lot that nobody wants. The search could start from a
@@ -21,7 +17,9 @@
 4. Whenever a division breaks that promise we're told, and we're never told so when it doesn't.
 5. Nobody spends more than a hundred points.
 6. Every original is on exactly one packing list, and nobody is sent a copy of their own original.
-7. What we've typed isn't lost, and a file that the program can't read is never overwritten.
+7. What we've entered isn't lost, however the run ends, so long as the table or a rescue file can be
+   written.
+8. A file that the program can't read is never overwritten, and a rescue never replaces any file.
 
 ## Other rules
 - Nothing is proposed until everyone has spent all hundred points.
@@ -50,6 +48,11 @@
 - A key that's pressed with Alt is never a command, and never counts as Esc.
 - Undo goes back as far as the start of this run.
 - If something else has changed the file, the program doesn't save over it. Whenever a save fails,
-  the screen says so and the save is tried again. If it still fails at the end, the table is printed
-  on standard output as one line, which opens again if it's copied into a file. The exit code is
-  then 1, unless a signal ended the run.
+  the screen says so and names the folder rescued-tables, and the save is tried again.
+- If the save still fails at the end, the whole table is written to rescued-tables in the current
+  folder, under the first of 1.json, 2.json and so on that's free. A run that has saved everything
+  makes no such folder or file.
+- That table is also printed on standard output as one line, which opens again if it's copied into a
+  file. The closing message names the rescue file, or says that none could be written. The exit code
+  is then 1, unless a signal ended the run.
+- A signal that comes during the last save or the rescue takes effect once that's done.

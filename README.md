@@ -13,7 +13,11 @@ of yours breaks that, it says so.
     tmp/main tmp/family.json            # press p for a proposal, and q to quit
     tmp/main tmp/family.json --print    # prints the lists
 
-Name a file that doesn't exist yet to start your own table. It's saved after every change.
+Name a file that doesn't exist yet to start your own table. It's saved after every change. If a run
+ends with changes that can't be saved, the whole table goes to rescued-tables/1.json in the current
+folder, or 2.json if that's taken, and so on. That file opens like any table. There's no rescue if
+the program is killed outright, as by `kill -9` or a power cut, or if a disk or a terminal that has
+hung holds it up for five seconds after a signal.
 
 ```
  Keepsakes                             Ada    Ben   Cleo    Dev   Goes to
@@ -68,9 +72,12 @@ be envy that breaks the promise.
   for a copy just when they asked for one, or gave it points and didn't turn it down, and never for
   their own original. Turning that into pages is only tested.
 - Every change, an undo included, marks the table as needing a save, and a save clears the mark only
-  if it succeeded for that table. Nothing else writes to the disk, apart from `w`. That a save is
-  then started, that nothing else clears the mark, and what a save leaves in the file, are only
-  tested.
+  if it succeeded for that table. Nothing else writes to the disk, apart from `w` and a rescue. That
+  a save is then started, that nothing else clears the mark, and what a save leaves in the file, are
+  only tested.
+- Once the screen has closed, even by a failure, the save gets a last try, and if that fails, a
+  rescue of the same table is tried. A rescue only makes folders and new files, so it replaces
+  nothing. What it writes and where, and that a signal closes the screen, are only tested.
 - Every change can be undone, and an undo brings back exactly the table from before it.
 
 These cover the calls that return. Indexes and arithmetic are checked at run time, and so is each
@@ -89,6 +96,8 @@ name, for being one printable line.
   alone. It's tried with a full or failing disk, a kill or a power cut during a save, each way of
   ending a run, and two runs at once. A table that's printed because it can't be saved is copied
   back from a terminal and opened.
+- **The rescue:** after `q`, Ctrl-C, each kind of signal and a real terminal that's closed, with a
+  second signal on the way, with three runs at once, and with a failing disk.
 - **The search for a proposal:** that it ends, that it always gives the same answer, and that lots
   with no points go to whoever has the fewest. It takes about half a second for 30 cousins and 2,000
   keepsakes. It usually finds a division with no envy at all if there is one, but it can miss it.
@@ -102,5 +111,5 @@ name, for being one printable line.
 | family.stet | The table and every change to it |
 | packing.stet, wording.stet | The printed lists, and the sentences about envy |
 | app.stet, view.stet, grid.stet | The interface's state, its keys and its drawing |
-| table_file.stet, main.stet | Saving, and the command line |
+| table_file.stet, main.stet | Saving and rescuing, and the command line |
 | samples.tests | Random tables and a plain model of envy, for the tests |

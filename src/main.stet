@@ -4,7 +4,11 @@
 import cli
 import io
 import screen_io { ScreenIo }
+import sockets { SignalQueue }
+import system
+import tasks
 import terminal
+import unix { SignalKind }
 import extra/term_ui as ui
 import extra/tui { Style }
 import ./app { App }
@@ -13,8 +17,9 @@ import ./packing
 import ./table_file { TableFile }
 import ./view
 
-// Nothing writes to the disk but the save, which looks at what it would replace, and the lists.
-claim never uses files except [files.read, TableFile.save, write_lists]
+// Nothing writes to the disk but the save, which looks at what it would replace, the rescue, which
+// replaces nothing, and the lists.
+claim never uses files except [files.read, TableFile.save, table_file.rescue, write_lists]
 
 // Divides keepsakes among cousins, and keeps the table in FILE.
 data Options {
@@ -27,6 +32,11 @@ Options is cli.Cli { file as "FILE" }
 // How long the program has to finish after a signal such as SIGTERM.
 const time_to_stop = 5s
 const retry_interval = 2s
+
+// Each of these would end the program on the spot, if it weren't caught.
+const fatal_signals: List<SignalKind> = SignalKind.all.filter(
+  kind => kind.can_be_received and kind is not (:winch | :chld | :cont | :tstp)
+)
 
 // `saved_revision` is the app's revision that the file holds.
 type State { app: App, file: TableFile, saved_revision: Int = 0, save_problem: Text? = none }
@@ -53,7 +63,10 @@ fn autosave(edit state: State) {
   }
 
   if state.save_problem is some(problem) {
-    ui.text(" Not saved: {problem}", style: Style { color: :red, bold: true })
+    style = Style { color: :red, bold: true }
+    ui.text(" Not saved: {problem}", style)
+    folder = table_file.rescue_folder.display()
+    ui.text(" If you leave now, the table is rescued in the folder {folder}.", style)
   }
 }
 
@@ -95,9 +108,57 @@ fn run_on_screen(edit state: State) -> ui.Ending {
     })
   })
 
-  // If a signal stopped the program, it exits by that signal once main has returned.
-  if received is some(signal) { Signals.exit_with_signal(signal) }
+  exit_by(received)
   ending
+}
+
+// If a signal has come, the program exits by that signal once main has returned.
+fn exit_by(received: SignalKind?) {
+  if received is some(signal) { Signals.exit_with_signal(signal) }
+}
+
+// Gives the save its last try, and returns whether that worked. If not, the table is rescued and
+// printed.
+fn save_or_rescue(edit state: State) -> Bool {
+  claim if result { State.save returned _ } else { table_file.rescue called }
+  claim before table_file.rescue(rescued) {
+    State.save failed _ and rescued == old state.app.family
+  }
+
+  state.save() catch problem {
+    // This comes first, since printing to a window that's been closed may end the program.
+    outcome = "the table is rescued in {table_file.rescue(state.app.family).display()}" catch e {
+      "no rescue file could be written either: {e}"
+    }
+
+    // The file's own layout has so many lines that the first would scroll out of reach.
+    Console.print(table_file.encode_on_one_line(state.app.family))
+    Log.line("albums: can't save the table, so it's printed above: {problem}")
+    Log.line("albums: {system.unquoted_line(outcome)}")
+    return false
+  }
+
+  true
+}
+
+// Runs the table on the screen until the user leaves or a signal comes, and returns the exit code.
+fn edit_table(edit state: State, signals: SignalQueue) -> u8 {
+  // Even a failure of the terminal doesn't skip the last save.
+  claim save_or_rescue called
+
+  code: u8 = {
+    ending = tasks.cancel_when(() => run_on_screen(edit state), () => exit_by(signals.next()))
+    match ending {
+      :quit => 0
+      :interrupted => 130  // as a shell reports Ctrl-C
+    }
+  } catch e {
+    io.report(1, "albums: can't use the terminal: {e}")
+  }
+
+  is_saved = save_or_rescue(edit state)
+  exit_by(signals.next(wait: 0s))
+  if is_saved { code } else { 1 }
 }
 
 fn main() -> u8 {
@@ -115,18 +176,7 @@ fn main() -> u8 {
   }
 
   var state = State { app: App.new(family), file }
-  ending = run_on_screen(edit state) catch e {
-    return io.report(1, "albums: can't use the terminal: {e}")
-  }
 
-  state.save() catch e {
-    // The file's own layout has so many lines that the first would scroll out of reach.
-    Console.print(table_file.encode_on_one_line(state.app.family))
-    return io.report(1, "albums: can't save the table, so it's printed above: {e}")
-  }
-
-  match ending {
-    :quit => 0
-    :interrupted => 130  // as a shell reports Ctrl-C
-  }
+  // Signals are held back until the table is safe.
+  sockets.receive_signals(fatal_signals, signals => edit_table(edit state, signals))
 }

@@ -1,4 +1,4 @@
-// The file that holds a table between runs.
+// The file that holds a table between runs, and the rescue of one that can't be saved there.
 import io
 import json { Json }
 import ./family { Family, Lot, Name }
@@ -30,6 +30,8 @@ pub fn encode_on_one_line(family: Family) -> Text {
   json.encode(Saved { cousins: family.cousins, lots: family.lots })
 }
 
+fn file_contents(family: Family) -> List<u8> { (encode(family) + "\n").into_bytes() }
+
 pub data ChangedElsewhere {}
 
 ChangedElsewhere is Shown {
@@ -38,7 +40,7 @@ ChangedElsewhere is Shown {
 
 // Fails rather than overwrite what an editor or another run has put there.
 pub fn TableFile.save(edit self, family: Family) {
-  contents = (encode(family) + "\n").into_bytes()
+  contents = file_contents(family)
   io.update(@path, wait: 2s, found => {
     if found is some(bytes) and @known != bytes and @attempted != bytes { fail ChangedElsewhere {} }
     @known = found
@@ -47,4 +49,31 @@ pub fn TableFile.save(edit self, family: Family) {
   })
 
   @known = @attempted.take()
+}
+
+pub const rescue_folder: Path = "rescued-tables"
+
+// Writes the table to the first of 1.json, 2.json and so on that's free, and returns its path.
+pub fn rescue(family: Family) -> Path {
+  // It never replaces or removes a file.
+  claim never uses files except [files.read, io.make_folders, io.save_new]
+  claim if succeeds { io.save_new returned _ }
+
+  io.make_folders(rescue_folder)
+  contents = file_contents(family)
+  var number = 0
+  loop {
+    number += 1
+    path: Path = "{rescue_folder}/{number}.json"
+
+    // Looking first spares writing the whole table out for each name that's taken.
+    if io.exists(path) { continue }
+
+    // A name is busy while another run is rescuing its own table there.
+    io.save_new(path, contents, wait: 0s) catch io.Error { reason: :exists | :busy, .. } {
+      continue
+    }
+
+    return path
+  }
 }
