@@ -136,3 +136,24 @@ test "a lot that nobody wants goes to whoever has the fewest once the envy is ea
   scores = scores_of([[3, 0, 0, 0, 16, 17, 6, 0, 58, 0], [2, 0, 0, 11, 0, 0, 1, 0, 51, 35]])
   expect is_dealt_evenly(scores, propose(scores))
 }
+
+test "nobody is left with only what nobody wants, though it takes some envy" {
+  scores = scores_of([[44, 0, 56, 0, 0], [0, 0, 0, 0, 100], [18, 82, 0, 0, 0], [0, 42, 0, 0, 58]])
+  holders = propose(scores)
+  expect holders[..3] == [2, 3, 0] and holders[4] == 1
+  expect opinion(scores, holders, 2, 3).envy is :within_one_lot(_)
+  expect opinion(scores, holders, 3, 1).envy is :within_one_lot(_)
+  expect worst_envy(scores, holders, removes_one: true) == 0
+}
+
+test "everyone gets something that they want, though it takes a long chain of second choices" {
+  scores = scores_of([
+    [0, 0, 0, 0, 80, 20],
+    [0, 0, 5, 90, 5, 0],
+    [0, 0, 100, 0, 0, 0],
+    [70, 10, 20, 0, 0, 0],
+    [0, 35, 0, 65, 0, 0],
+    [0, 100, 0, 0, 0, 0],
+  ])
+  expect propose(scores) == [3, 5, 2, 4, 1, 0]
+}
