@@ -6,6 +6,7 @@ import ./envy {
   worth,
 }
 import ./proposal
+import ./serving
 
 pub type Name = Text where is_name(it), "must be one line of text, and not blank"
 
@@ -464,6 +465,7 @@ pub fn Family.divide(edit self) {
   }
 
   claim if succeeds { proposal.wastes_nothing((old self).scores(), @holders()) }
+  claim if succeeds { serving.serves_most((old self).scores(), @holders()) }
   claim has_same_keepsakes(old @lots, @lots)
 
   if @cousins.is_empty() { fail Refusal.no_cousins }

@@ -6,6 +6,7 @@ import random
 import ./envy {
   Scores, is_division, is_fair_to, keeps_promise, opinion, part, score, share_value, worth,
 }
+import ./serving { serves_most }
 
 // The search is run from this many shuffled divisions. More would take longer and seldom do better.
 const attempts = 64
@@ -25,6 +26,7 @@ pub fn propose(scores: Scores) -> List<Size> {
   claim is_division(scores, result)
   claim keeps_promise(scores, result)
   claim wastes_nothing(scores, result)
+  claim serves_most(scores, result)
 
   var holders = attempt(scores, 0), least = drawbacks(scores, holders)
   for seed in 1..attempts {

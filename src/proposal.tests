@@ -157,3 +157,45 @@ test "everyone gets something that they want, though it takes a long chain of se
   ])
   expect propose(scores) == [3, 5, 2, 4, 1, 0]
 }
+
+// Each cousin wants one to three things, so that some are easily left out.
+fn sparse_scores(seed: Int, cousin_count: Size, lot_count: Size) -> Scores {
+  var rng = random.new(seed), cousins = List<List<Points>>()
+  for _ in 0..cousin_count {
+    var points = List.filled(lot_count, Points(0)), left = 100
+    for _ in 0..rng.below(3) {
+      lump = rng.below(left)
+      points[rng.below(lot_count)] += lump
+      left -= lump
+    }
+
+    points[rng.below(lot_count)] += left
+    cousins.push(points)
+  }
+
+  scores_of(cousins)
+}
+
+// A plain model, from the ticket's words. It lists each group of cousins, as bits, who can all have
+// a lot that they gave points to, and returns the size of the largest.
+fn most_that_can_be_served(scores: Scores) -> Int {
+  var groups = Set.of([0])
+  for points in scores.lots {
+    for group in groups.keys() {
+      for cousin, given in points {
+        if given > 0 { groups.add(group | (1 << cousin)) }
+      }
+    }
+  }
+
+  groups.map(group => group.to_radix(2, 1).count("1")).max() else 0
+}
+
+test "in families of twelve, no division gives more cousins something that they want" {
+  // Only a few in a hundred need a chain of trades, so it takes many to meet one.
+  scores = sparse_scores(each(0..150), 12, each(9, 12, 20))
+  holders = propose(scores)
+  served = List.filled_by(12, cousin => share(scores, holders, cousin, cousin).sum() > 0)
+  expect served.count(is_served => is_served) == most_that_can_be_served(scores)
+  expect worst_envy(scores, holders, removes_one: true) == 0
+}
