@@ -1,10 +1,6 @@
 # Notes
 
 ## Open questions about the spec
-- **Must everyone get something that they want, whenever that can be done?** For now the search
-  prefers that, but can miss it. With points of 44 0 56 0 0, 0 0 0 0 100, 18 82 0 0 0 and
-  0 42 0 0 58, the fourth cousin gets only the lot that nobody wants. The search could start from a
-  division that serves as many as possible, which would change some proposals and can add envy.
 - **Should the lists warn that someone has points left?** For now they don't. A cousin who's added
   after the division has no points, so envies nobody, and an empty box is printed for them.
 - **Should removing a cousin who holds nothing set the division aside?** For now it does, hand swaps
@@ -20,13 +16,15 @@
 7. What we've entered isn't lost, however the run ends, so long as the table or a rescue file can be
    written.
 8. A file that the program can't read is never overwritten, and a rescue never replaces any file.
+9. No division gives more cousins a lot that they gave points to than the proposal does.
 
 ## Other rules
 - Nothing is proposed until everyone has spent all hundred points.
 - The lot that's removed from an envied share is the one that the envious cousin values most.
-- Among the divisions that it finds, the program prefers the one in which the fewest cousins get
-  nothing that they want, then the one with the least envy, and then the one with the highest product
-  of the shares' values. The same table always gives the same proposal.
+- Rule 9 holds even where it adds envy. Among the divisions that it finds which keep that rule, the
+  program prefers the one with the least envy, and then the one with the highest product of the
+  shares' values. The same table always gives the same proposal.
+- A proposal for 30 cousins and 2,000 keepsakes takes no more than about a second.
 - A lot that has no points goes to whoever has the fewest lots, and so does a keepsake that's added
   after the division.
 - A division stays when points, names or lots change, and is judged afresh. Only `p` replaces it,

@@ -61,6 +61,7 @@ be envy that breaks the promise.
   name, are only tested.
 - Every proposal keeps the promise, and never hands a lot to a cousin who gave it no points while
   another wants it. A proposal is refused only if there are no cousins, or someone has points left.
+- No division at all gives more cousins a lot that they gave points to than the proposal does.
 - For the table as it now is, these are worked out correctly: what each share is worth to each
   cousin, whether they envy it, whether that breaks the promise, and which of its lots they value
   most. Drawing them is only tested.
@@ -101,13 +102,13 @@ name, for being one printable line.
 - **The search for a proposal:** that it ends, that it always gives the same answer, and that lots
   with no points go to whoever has the fewest. It takes about half a second for 30 cousins and 2,000
   keepsakes. It usually finds a division with no envy at all if there is one, but it can miss it.
-  It can also leave a cousin with nothing that they want, where another division wouldn't.
 
 ## The code
 | In src/ | What it has |
 |-|-|
 | envy.stet | The promise, and who envies whom |
 | proposal.stet | The search for a division, and why it keeps the promise |
+| serving.stet | Giving as many cousins as possible something that they want, and why that's the most |
 | family.stet | The table and every change to it |
 | packing.stet, wording.stet | The printed lists, and the sentences about envy |
 | app.stet, view.stet, grid.stet | The interface's state, its keys and its drawing |

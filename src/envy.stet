@@ -100,6 +100,15 @@ pub fn share_value(scores: Scores, holders: [Size], judge: Size, holder: Size) -
   total
 }
 
+// Returns what each cousin's own share is worth to them.
+pub fn own_values(scores: Scores, holders: [Size]) -> List<Int> {
+  proved require is_division(scores, holders)
+  claim result.size == scores.cousin_count
+  claim every cousin in 0..result.size { result[cousin] == worth(scores, holders, cousin, cousin) }
+
+  List.filled_by(scores.cousin_count, cousin => share_value(scores, holders, cousin, cousin))
+}
+
 // Returns the lot in a share that the judge values most, or none if the share is empty.
 pub fn favorite_lot(scores: Scores, holders: [Size], judge: Size, holder: Size) -> Size? {
   proved require is_division(scores, holders) and judge < scores.cousin_count

@@ -1,12 +1,12 @@
-// The program's own division. It hands over and swaps lots for as long as that raises the product
-// of what the cousins think their own shares are worth. Once no lot can be handed over in that way,
-// the promise holds, as `settled_is_fair` shows. It then eases what envy is left, by trades that
-// keep the promise.
+// The program's own division. It hands over and swaps lots for as long as that gives more cousins
+// something that they want, or raises the product of what they think their own shares are worth.
+// Once no lot can be handed over in that way, the promise holds, as `settled_is_fair` shows. It
+// then eases what envy is left, by trades that keep the promise and leave no more cousins out.
 import random
 import ./envy {
-  Scores, is_division, is_fair_to, keeps_promise, opinion, part, score, share_value, worth,
+  Scores, is_division, is_fair_to, keeps_promise, opinion, own_values, part, score, worth,
 }
-import ./serving { serves_most }
+import ./serving { is_served, serve_one_more, served_count, serves_most }
 
 // The search is run from this many shuffled divisions. More would take longer and seldom do better.
 const attempts = 64
@@ -38,11 +38,17 @@ pub fn propose(scores: Scores) -> List<Size> {
   }
 
   // The claims rest on the steps from here on, so the ones above are free to change.
-  settle(scores, edit holders)
-  prove keeps_promise(scores, holders) by { settled_keeps_promise(scores, holders) }
+  loop {
+    settle(scores, edit holders)
+    if not serve_one_more(scores, edit holders) { break }
+  }
+
+  proof settled_keeps_promise(scores, holders)
+  proof settled_wastes_nothing(scores, holders)
   loop {
     invariant is_division(scores, holders)
     invariant keeps_promise(scores, holders) and wastes_nothing(scores, holders)
+    invariant serves_most(scores, holders)
 
     holders = ease_envy(scores, holders) else break
   }
@@ -63,17 +69,29 @@ fn attempt(scores: Scores, seed: Int) -> List<Size> {
   for _ in scores.lots { holders.push(rng.below(scores.cousin_count)) }
   loop {
     settle(scores, edit holders)
-    if not swap_lots(scores, edit holders) { return holders }
+    if swap_lots(scores, edit holders) { continue }
+    if not serve_one_more(scores, edit holders) { return holders }
   }
 }
 
 // Ranks divisions, the least first: by how many cousins get nothing that they want, then by the
 // total envy, and then by the product of the shares' values.
 fn drawbacks(scores: Scores, holders: [Size]) -> (Int, Int, F64) {
+  proved require is_division(scores, holders)
+  claim result.0 == scores.cousin_count - served_count(scores, holders)
+
   var left_out = 0, total_envy = 0, log_product = 0.0
   for judge in 0..scores.cousin_count {
+    invariant left_out
+      == judge - range_list(0, judge).count(cousin => is_served(scores, holders, cousin))
+
     var values = List.filled(scores.cousin_count, 0)
-    for lot, holder in holders { values[holder] += scores.lots[lot][judge] }
+    for lot, holder in holders {
+      invariant values[judge]
+        == range_list(0, lot).sum(done => part(scores, holders, judge, judge, done))
+
+      values[holder] += scores.lots[lot][judge]
+    }
 
     own = values[judge]
     total_envy += values.sum(theirs => max(theirs - own, 0))
@@ -90,6 +108,8 @@ fn ease_envy(scores: Scores, holders: [Size]) -> List<Size>? {
   claim if result is some(eased) {
     is_division(scores, eased) and keeps_promise(scores, eased) and wastes_nothing(scores, eased)
   }
+
+  claim if result is some(eased) { served_count(scores, eased) >= served_count(scores, holders) }
 
   current = drawbacks(scores, holders)
   for lot, holder in holders {
@@ -171,14 +191,6 @@ fn is_gain(first: Int, second: Int, new_first: Int, new_second: Int) -> Bool {
   new_served = Int(new_first > 0) + Int(new_second > 0)
   if served != new_served { return new_served > served }
   max(new_first, 1) * max(new_second, 1) > max(first, 1) * max(second, 1)
-}
-
-fn own_values(scores: Scores, holders: [Size]) -> List<Int> {
-  proved require is_division(scores, holders)
-  claim result.size == scores.cousin_count
-  claim every cousin in 0..result.size { result[cousin] == worth(scores, holders, cousin, cousin) }
-
-  List.filled_by(scores.cousin_count, cousin => share_value(scores, holders, cousin, cousin))
 }
 
 // Makes each swap of two lots that's a gain, and returns whether there was one.
@@ -293,6 +305,13 @@ proof fn settled_keeps_promise(scores: Scores, holders: [Size]) {
   }
 }
 
+proof fn settled_wastes_nothing(scores: Scores, holders: [Size]) {
+  require is_division(scores, holders), is_settled(scores, holders)
+  claim wastes_nothing(scores, holders)
+
+  prove every cousin in 0..scores.cousin_count { worth(scores, holders, cousin, cousin) >= 0 }
+}
+
 // Suppose that the envy outlasted the removal of any one lot. Then `own + gained < theirs` for each
 // lot in the share, and as it stays where it is, `gained * held <= lost * (theirs - 1)`. Summing
 // over the share gives `theirs * held <= held * (theirs - 1)`, which needs `held` to be 0.
@@ -343,6 +362,13 @@ proof fn unwanted_lots_are_harmless(scores: Scores, before: [Size], after: [Size
     agree_on_wanted(scores, before, after)
   require keeps_promise(scores, before), wastes_nothing(scores, before)
   claim keeps_promise(scores, after) and wastes_nothing(scores, after)
+  claim served_count(scores, after) == served_count(scores, before)
+
+  prove every cousin in 0..scores.cousin_count {
+    is_served(scores, after, cousin) == is_served(scores, before, cousin)
+  } by {
+    same_worth(scores, before, after, cousin, cousin)
+  }
 
   prove every judge in 0..scores.cousin_count {
     every holder in 0..scores.cousin_count { is_fair_to(scores, after, judge, holder) }
