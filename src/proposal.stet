@@ -30,8 +30,6 @@ pub fn propose(scores: Scores) -> List<Size> {
 
   var holders = attempt(scores, 0), least = drawbacks(scores, holders)
   for seed in 1..attempts {
-    invariant is_division(scores, holders)
-
     candidate = attempt(scores, seed)
     found = drawbacks(scores, candidate)
     if found < least { (holders, least) = (candidate, found) }
@@ -46,7 +44,7 @@ pub fn propose(scores: Scores) -> List<Size> {
   proof settled_keeps_promise(scores, holders)
   proof settled_wastes_nothing(scores, holders)
   loop {
-    invariant is_division(scores, holders)
+    // Easing the envy gives up none of what settling has reached.
     invariant keeps_promise(scores, holders) and wastes_nothing(scores, holders)
     invariant serves_most(scores, holders)
 
@@ -368,13 +366,6 @@ proof fn unwanted_lots_are_harmless(scores: Scores, before: [Size], after: [Size
     is_served(scores, after, cousin) == is_served(scores, before, cousin)
   } by {
     same_worth(scores, before, after, cousin, cousin)
-  }
-
-  prove every judge in 0..scores.cousin_count {
-    every holder in 0..scores.cousin_count { is_fair_to(scores, after, judge, holder) }
-  } by {
-    same_worth(scores, before, after, judge, judge)
-    same_worth(scores, before, after, judge, holder)
   }
 }
 

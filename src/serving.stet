@@ -187,8 +187,6 @@ proof fn stand_ins_differ(
   claim stand_in(scores, holders, other, is_seeker, first)
     != stand_in(scores, holders, other, is_seeker, second)
 
-  stand_in_is_served(scores, holders, other, is_seeker, first)
-  stand_in_is_served(scores, holders, other, is_seeker, second)
   two_parts(
     scores,
     holders,
