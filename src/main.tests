@@ -223,3 +223,26 @@ test "a table that can't be saved opens whole, once it's copied from the termina
   family.add_cousin("Zoe")
   expect table_file.open("copied.json").1 == family
 }
+
+// Types the keys on the example, and returns the sheets that `w` then writes and --print prints.
+fn sheets_after(keys: Str) -> List<Text> {
+  _ = example_after(["{keys}lw"])
+  written = io.read_text("packing-lists.txt")
+  Env.arguments.push("--print")
+  expect main() == 0 and Stdout.out.ends_with(written)
+  written.split('\x0c').map(sheet => Text(sheet))
+}
+
+test "the lists warn of a cousin who's added after the division" {
+  sheets = sheets_after("pAEve\r\r")
+  expect sheets.size == 7 and sheets[0].starts_with("Before you pack\n")
+  expect sheets[0].contains("Eve has 100 points left") and not sheets[0].contains("promise")
+}
+
+test "one sheet warns of both points that are left and a broken promise" {
+  (left, down) = ("\x1b[D", "\x1b[B")
+  sheets = sheets_after("pAEve\r\r{left.repeat(4)}{"g{down}".repeat(10)}")
+  expect table_file.open("family.json").1.holders().all(holder => holder == 0)
+  expect sheets.size == 7 and sheets[0].starts_with("Before you pack\n")
+  expect sheets[0].contains("Eve has 100 points left") and sheets[0].contains("breaks the promise")
+}
