@@ -1,7 +1,7 @@
 // The packing lists and the list of copies to make.
 import unicode
 import ./envy { keeps_promise }
-import ./family { Family, Lot, gets_copy }
+import ./family { Family, Lot, gets_copy, total_points }
 import ./wording
 
 pub const file: Path = "packing-lists.txt"
@@ -27,11 +27,14 @@ pub fn originals(family: Family, cousin: Size) -> List<Size> {
 }
 
 // Returns a page for each cousin's box, and then one for whoever makes the copies. If the division
-// breaks the promise, a page that says so comes first.
+// breaks the promise, or anyone has points left, one page that says so comes first.
 pub fn pages(family: Family) -> List<Text> {
   require family.is_divided()
-  claim result.size
-    == family.cousins.size + if keeps_promise(family.scores(), family.holders()) { 1 } else { 2 }
+  claim {
+    is_ready = keeps_promise(family.scores(), family.holders())
+      and every cousin in 0..family.cousins.size { total_points(family.lots, cousin) == 100 }
+    result.size == family.cousins.size + if is_ready { 1 } else { 2 }
+  }
 
   var all = List<Text>()
   broken = wording.breaches(family, family.opinions())

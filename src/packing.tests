@@ -186,20 +186,38 @@ test "a cousin can have a copy of just the last keepsake of a set" {
   expect copy_list(family).contains("1 x Portrait\n        for Ben; original to Ada")
 }
 
-test "on any table, a first sheet names every breach of the promise, if there is one" (
+// Returns what should be said of the cousins who have points left.
+fn unspent_sentences(family: Family) -> List<Text> {
+  var sentences = List<Text>()
+  for cousin, name in family.cousins {
+    spent = family.lots.sum(lot => lot.keepsakes.sum(each => Int(each.marks[cousin].points)))
+    if spent < 100 {
+      sentences.push("{name} has {(100 - spent).with_noun("point", "points")} left.")
+    }
+  }
+
+  sentences
+}
+
+test "on any table, a first sheet names every breach and all points that are left, if any" (
   seed: Int,
   cousins: CousinCount,
   lots: LotCount,
 ) {
   family = drawn_family(seed, cousins, lots)
   sheets = printout(family).split('\x0c').list()
-  breaches = envy_sentences(family, breaks_promise: true)
-  expect sheets.size == cousins + if breaches.is_empty() { 1 } else { 2 }
-  if breaches.is_empty() { return }
+  warnings = [
+    ("This division breaks the promise", envy_sentences(family, breaks_promise: true)),
+    ("Not everyone has had their say", unspent_sentences(family)),
+  ].filter(warning => not warning.1.is_empty())
+  expect sheets.size == cousins + if warnings.is_empty() { 1 } else { 2 }
+  if warnings.is_empty() { return }
 
-  [title, list] = sheets[0].split_text("\n\n").list() else panic("it has two parts")
-  expect title.starts_with("Before you pack\n")
-  expect entries(list, "This division breaks the promise") == breaches.map(each => "! {each}")
+  parts = sheets[0].split_text("\n\n").list()
+  expect parts.size == 1 + warnings.size and parts[0].starts_with("Before you pack\n")
+  for at, (title, sentences) in warnings {
+    expect entries(parts[at + 1], title) == sentences.map(each => "! {each}")
+  }
 }
 
 test "the warning has a line for each cousin who is wronged" {
@@ -216,6 +234,19 @@ test "the warning has a line for each cousin who is wronged" {
     This division breaks the promise
       ! Ben envies Ada, 100 points to 0, and still would without Photo, at 50 to 0.
       ! Cleo envies Ada, 100 points to 0, and still would without Map, at 30 to 0.
+
+    """
+}
+
+test "a single point that's left is warned of" {
+  var family = sample()
+  family.set_points(photo, 1, 89)
+  expect pages(family)[0] == """
+    Before you pack
+    ===============
+
+    Not everyone has had their say
+      ! Ben has 1 point left.
 
     """
 }
