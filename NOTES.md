@@ -1,8 +1,6 @@
 # Notes
 
 ## Open questions about the spec
-- **Should the lists warn that someone has points left?** For now they don't. A cousin who's added
-  after the division has no points, so envies nobody, and an empty box is printed for them.
 - **Should removing a cousin who holds nothing set the division aside?** For now it does, hand swaps
   and all, and only `u` in the same run brings it back. It could be kept in that case.
 
@@ -10,7 +8,8 @@
 1. Once the keepsakes are divided, every lot goes to exactly one cousin.
 2. A tied set is never separated.
 3. In the program's own proposal, any envy disappears if one lot is removed from the envied share.
-4. Whenever a division breaks that promise we're told, and we're never told so when it doesn't.
+4. Whenever a division breaks that promise we're told, on paper as on the screen, and we're never
+   told so when it doesn't.
 5. Nobody spends more than a hundred points.
 6. Every original is on exactly one packing list, and nobody is sent a copy of their own original.
 7. What we've entered isn't lost, however the run ends, so long as the table or a rescue file can be
@@ -39,7 +38,9 @@
   other copy or turn one down.
 - A choice about a copy stays through swaps and changes of points.
 - Printing is plain text, with a page for each list, for the family to send to a printer.
-- A division that breaks the promise can still be printed, behind a sheet that says so.
+- If the promise is broken or anyone has points left, the lists begin with one "Before you pack"
+  sheet, on the screen and on paper. It names each breach, and each such cousin with the points that
+  they have left. With neither there's no such sheet, and printing is never refused for either.
 - No two cousins, and no two keepsakes, have the same name, whatever its case. A name is one line.
   Names that only look alike, as with a doubled space or an invisible character, are different
   names.

@@ -5,7 +5,7 @@ gets each original, shows who would envy whom, lets you try swaps, and writes th
 a list of copies to make.
 
 Its promise is that **any envy disappears if one lot is removed from the envied share.** If a change
-of yours breaks that, it says so.
+of yours breaks that, it says so. The lists also warn whoever packs if anyone has points left.
 
 ## Running it
     stet build
@@ -67,8 +67,8 @@ be envy that breaks the promise.
   most. Drawing them is only tested.
 - The list of breaches, which the warning on the screen and the printed one both come from, has
   every pair of cousins between whom the promise is broken, and no other. There's one more sheet to
-  print just when the promise is broken. The wording, and that all of the list gets onto that sheet,
-  are only tested.
+  print just when the promise is broken or someone has points left. What that sheet says, of either,
+  is only tested.
 - Each lot is picked for its holder's packing list once, and for nobody else's. A cousin is picked
   for a copy just when they asked for one, or gave it points and didn't turn it down, and never for
   their own original. Turning that into pages is only tested.
@@ -91,7 +91,7 @@ name, for being one printable line.
 - **The keys:** that a cell gets just the number that was typed, and that no key with Alt changes
   the table.
 - **The printed pages,** which are read back on random tables: the boxes against the table, the
-  copies to make against the boxes, and the warning sheet against that model.
+  copies to make against the boxes, and the warning sheet against that model and the points left.
 - **Saving:** that each kind of change and its undoing reach the file at once, that a table reads
   back whole, and that a file which can't be read, or which something else has changed, is left
   alone. It's tried with a full or failing disk, a kill or a power cut during a save, each way of

@@ -37,11 +37,13 @@ pub fn pages(family: Family) -> List<Text> {
   }
 
   var all = List<Text>()
-  broken = wording.breaches(family, family.opinions())
-  if not broken.is_empty() {
+  broken = wording.breaches(family, family.opinions()).map(each => each.text)
+  unspent = wording.unspent(family)
+  if not broken.is_empty() or not unspent.is_empty() {
     all.push(
       heading("Before you pack")
-        + section("This division breaks the promise", broken.map(each => "! {each.text}"))
+        + warning("This division breaks the promise", broken)
+        + warning("Not everyone has had their say", unspent)
     )
   }
 
@@ -99,4 +101,10 @@ fn heading(title: Str) -> Text { "{title}\n{"=".repeat(unicode.display_width(tit
 fn section(title: Str, lines: [Text]) -> Text {
   if lines.is_empty() { return "\n{title}\n  None\n" }
   "\n{title}\n  {lines.join("\n  ")}\n"
+}
+
+// A warning with nothing under it is left out, title and all.
+fn warning(title: Str, sentences: [Text]) -> Text {
+  if sentences.is_empty() { return "" }
+  section(title, sentences.map(sentence => "! {sentence}"))
 }

@@ -321,6 +321,12 @@ test "copies are asked for and turned down in the table, and show in the lists" 
   expect terminal.press("l").replace(" ┃", "").contains("│ Copies │\n│ [ ] Photo │\n│ │")
 }
 
+test "the lists open at their warning, wherever they were last scrolled to" {
+  var terminal = with_proposal()
+  for keys in ["l", end, "q", "ACleo\r\r"] { _ = terminal.press(keys) }
+  expect terminal.press("l").contains("! Cleo has 100 points left.")
+}
+
 test "names that are cut short in the table are spelled out below it" {
   var terminal = with_proposal()
   screen = terminal.press("Rlheid-Marguerite\r{right}")

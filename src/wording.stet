@@ -1,6 +1,6 @@
-// Puts refusals, lots and envy into words.
+// Puts refusals, unspent points, lots and envy into words.
 import ./envy { Opinion }
-import ./family { Family, Refusal }
+import ./family { Family, Refusal, total_points }
 
 pub fn refusal(reason: Refusal) -> Text {
   match reason {
@@ -12,6 +12,20 @@ pub fn refusal(reason: Refusal) -> Text {
 }
 
 fn points(count: Int) -> Text { count.with_noun("point", "points") }
+
+// Returns a sentence for each cousin who has points left.
+pub fn unspent(family: Family) -> List<Text> {
+  claim result.is_empty()
+    == every cousin in 0..family.cousins.size { total_points(family.lots, cousin) == 100 }
+
+  var sentences = List<Text>()
+  for cousin, name in family.cousins {
+    left = family.points_left(cousin)
+    if left > 0 { sentences.push("{name} has {points(left)} left.") }
+  }
+
+  sentences
+}
 
 // A set goes by its first keepsake.
 pub fn lot(family: Family, at: Size) -> Text {
