@@ -246,3 +246,15 @@ test "one sheet warns of both points that are left and a broken promise" {
   expect sheets.size == 7 and sheets[0].starts_with("Before you pack\n")
   expect sheets[0].contains("Eve has 100 points left") and sheets[0].contains("breaks the promise")
 }
+
+test "the division and its hand swaps outlast the removal of a cousin who holds nothing" {
+  (left, down) = ("\x1b[D", "\x1b[B")
+  keys = "pAEve\rFinn\r\r{down.repeat(4)}g{left}X"
+  family = example_after([keys])
+  expect family.cousins == ["Ada", "Ben", "Cleo", "Dev", "Finn"] and family.is_divided()
+  expect family.holders() == [0, 1, 2, 4, 3, 1, 2, 3, 0]
+
+  // Finn is now under the cursor, and has the farm photographs.
+  without_finn = example_after([keys, "X"])
+  expect without_finn.cousins.size == 4 and not without_finn.is_divided()
+}
