@@ -270,11 +270,24 @@ pub fn Family.rename_cousin(edit self, cousin: Size, name: Name) {
   @cousins[cousin] = name
 }
 
-// Their lots would have nobody to go to, so this sets the division aside.
+pub spec fn Family.holder_name(self, lot: Int) -> Name? {
+  @cousins.get(try (try @lots.get(lot)).holder)
+}
+
+// If they hold any lot, it would have nobody to go to, so this sets the division aside.
 pub fn Family.remove_cousin(edit self, cousin: Size) {
   require cousin < @cousins.size
   claim @cousins == (old @cousins).without(cousin)
   claim every lot in 0..@lots.size { has_lost_column((old @lots)[lot], @lots[lot], cousin) }
+
+  // Otherwise every lot goes to the same person as before.
+  claim every lot in 0..@lots.size {
+    if (old @lots).any(each => each.holder == cousin) {
+      @lots[lot].holder is none
+    } else {
+      @holder_name(lot) == (old self).holder_name(lot)
+    }
+  }
 
   // The others keep their own points.
   claim every other in 0..cousin { total_points(@lots, other) == total_points(old @lots, other) }
@@ -287,13 +300,11 @@ pub fn Family.remove_cousin(edit self, cousin: Size) {
 }
 
 pub spec fn has_lost_column(before: Lot, after: Lot, column: Int) -> Bool {
-  after.holder is none
-    and after.keepsakes.size == before.keepsakes.size
-    and every at in 0..before.keepsakes.size {
-      after.keepsakes[at].name == before.keepsakes[at].name
-        and 0 <= column < before.keepsakes[at].marks.size
-        and after.keepsakes[at].marks == before.keepsakes[at].marks.without(column)
-    }
+  after.keepsakes.size == before.keepsakes.size and every at in 0..before.keepsakes.size {
+    after.keepsakes[at].name == before.keepsakes[at].name
+      and 0 <= column < before.keepsakes[at].marks.size
+      and after.keepsakes[at].marks == before.keepsakes[at].marks.without(column)
+  }
 }
 
 fn Lot.without_column(self, column: Size, count: Size) -> Lot {

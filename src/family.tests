@@ -147,8 +147,29 @@ test "a division outlasts changes to the lots" {
   expect family.holders() == [2, 2, 1]
 }
 
-test "removing a cousin sets the division aside" {
+test "removing a cousin who holds a lot sets the division aside" {
   var family = divided_family()
   family.remove_cousin(0)
   expect family.lots.all(lot => lot.holder is none)
+}
+
+test "so does removing one whose only lot has no points" {
+  var family = divided_family()
+  family.add_cousin("Dev")
+  family.add_keepsake("Locket")
+  expect family.holders() == [0, 1, 2, 3]
+  family.remove_cousin(3)
+  expect not family.is_divided()
+}
+
+test "in any division, removing a cousin who holds nothing leaves each lot with the same person" {
+  var family = divided_family()
+  for lot in 0..3 { family.give(lot, each(0..3)) }
+  removed = each(0..3)
+  (gone, names) = (family.cousins[removed], family.holders().map(holder => family.cousins[holder]))
+  family.remove_cousin(removed)
+  expect family.is_divided() == not names.has(gone)
+  if family.is_divided() {
+    expect family.holders().map(holder => family.cousins[holder]) == names
+  }
 }
