@@ -1,8 +1,7 @@
 # Notes
 
 ## Open questions about the spec
-- **Should removing a cousin who holds nothing set the division aside?** For now it does, hand swaps
-  and all, and only `u` in the same run brings it back. It could be kept in that case.
+None.
 
 ## Rules that must always hold
 1. Once the keepsakes are divided, every lot goes to exactly one cousin.
@@ -27,7 +26,8 @@
 - A lot that has no points goes to whoever has the fewest lots, and so does a keepsake that's added
   after the division.
 - A division stays when points, names or lots change, and is judged afresh. Only `p` replaces it,
-  and removing a cousin sets it aside.
+  and only removing a cousin who holds a lot, even one with no points, sets it aside. If they hold
+  nothing, every lot stays with the same person.
 - If two lots with different holders are tied, the set goes to the holder of the one chosen first.
   A keepsake that's untied stays with its holder.
 - Points that would take a cousin over a hundred are refused, and the cell stays as it was. So is an

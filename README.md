@@ -54,8 +54,8 @@ be envy that breaks the promise.
   hundred points spent. A saved file is checked for both as it's read.
 - Proposing, swapping and giving move only whole lots, so they never separate a tied set.
 - Each change to the table leaves the other sets, holders, points, names and choices of copy as they
-  were, except that removing a cousin sets the division aside. One that's refused changes nothing.
-  Which change a key makes, and to which cell, is only tested.
+  were, except that removing a cousin who holds a lot sets the division aside. One that's refused
+  changes nothing. Which change a key makes, and to which cell, is only tested.
 - A number of points is refused just when it would take the cousin over a hundred, and a printable
   name just when it's taken. Reading the number from the keys, and which spellings count as one
   name, are only tested.

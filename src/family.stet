@@ -295,8 +295,27 @@ pub fn Family.remove_cousin(edit self, cousin: Size) {
     total_points(@lots, other) == total_points(old @lots, other + 1)
   }
 
-  @lots = @lots.map(lot => lot.without_column(cousin, @cousins.size))
+  holds_a_lot = @lots.any(lot => lot.holder == cousin)
+  @lots = @lots.map(lot => {
+    holder = if holds_a_lot { none } else { moved_left(lot.holder, cousin) }
+    lot.without_column(cousin, @cousins.size, holder)
+  })
+
   @cousins.remove(cousin)
+  prove every other in 0..@cousins.size { total_points(@lots, other) <= 100 } by {
+    source = if other < cousin { other } else { other + 1 }
+    prove every lot in 0..@lots.size {
+      lot_points(@lots[lot], other) == lot_points((old @lots)[lot], source)
+    }
+
+    prove total_points(@lots, other) == total_points(old @lots, source)
+  }
+}
+
+// Returns where a holder's column is, once another has been removed.
+fn moved_left(holder: Size?, removed: Size) -> Size? {
+  column = try holder
+  if column > removed { column - 1 } else { column }
 }
 
 pub spec fn has_lost_column(before: Lot, after: Lot, column: Int) -> Bool {
@@ -307,9 +326,10 @@ pub spec fn has_lost_column(before: Lot, after: Lot, column: Int) -> Bool {
   }
 }
 
-fn Lot.without_column(self, column: Size, count: Size) -> Lot {
+fn Lot.without_column(self, column: Size, count: Size, holder: Size?) -> Lot {
   proved require is_complete(self, count) and column < count
   claim is_complete(result, count - 1) and has_lost_column(self, result, column)
+  claim result.holder == holder
   claim every cousin in 0..column { lot_points(result, cousin) == lot_points(self, cousin) }
   claim every cousin in column..count - 1 {
     lot_points(result, cousin) == lot_points(self, cousin + 1)
@@ -320,6 +340,7 @@ fn Lot.without_column(self, column: Size, count: Size) -> Lot {
       ..keepsake,
       marks: keepsake.marks[..column] + keepsake.marks[column + 1..],
     }),
+    holder,
   }
 }
 

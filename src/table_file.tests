@@ -99,7 +99,8 @@ test "any table reads back whole, whatever its names" (
     family.add_keepsake(name) catch :name_taken(_) {}
   }
 
-  if not is_divided { family.remove_cousin(0) }
+  if not is_divided { family.remove_cousin(family.holders()[0]) }
+  expect family.is_divided() == is_divided
   file.save(family)
   expect open("family.json").1 == family
 }

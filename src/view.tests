@@ -530,7 +530,9 @@ test "at any stage, the cell under the cursor has its keepsake and its cousin na
 
   if stage is :undivided {
     family.add_cousin("Gone")
+    family.give(0, cousins)
     family.remove_cousin(cousins)
+    expect not family.is_divided()
   }
 
   var terminal = showing(family)
