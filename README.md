@@ -97,8 +97,8 @@ name, for being one printable line.
   alone. It's tried with a full or failing disk, a kill or a power cut during a save, each way of
   ending a run, and two runs at once. A table that's printed because it can't be saved is copied
   back from a terminal and opened.
-- **The rescue:** after `q`, Ctrl-C, each kind of signal and a real terminal that's closed, with a
-  second signal on the way, with three runs at once, and with a failing disk.
+- **The rescue:** after `q`, Ctrl-C, each kind of signal that can be caught and a real terminal
+  that's closed, with a second signal on the way, with three runs at once, and with a failing disk.
 - **The search for a proposal:** that it ends, that it always gives the same answer, and that lots
   with no points go to whoever has the fewest. It takes about half a second for 30 cousins and 2,000
   keepsakes. It usually finds a division with no envy at all if there is one, but it can miss it.

@@ -304,10 +304,6 @@ pub fn Family.remove_cousin(edit self, cousin: Size) {
   @cousins.remove(cousin)
   prove every other in 0..@cousins.size { total_points(@lots, other) <= 100 } by {
     source = if other < cousin { other } else { other + 1 }
-    prove every lot in 0..@lots.size {
-      lot_points(@lots[lot], other) == lot_points((old @lots)[lot], source)
-    }
-
     prove total_points(@lots, other) == total_points(old @lots, source)
   }
 }

@@ -45,8 +45,9 @@ pub fn propose(scores: Scores) -> List<Size> {
   proof settled_wastes_nothing(scores, holders)
   loop {
     // Easing the envy gives up none of what settling has reached.
-    invariant keeps_promise(scores, holders) and wastes_nothing(scores, holders)
-    invariant serves_most(scores, holders)
+    invariant keeps_promise(scores, holders)
+      and wastes_nothing(scores, holders)
+      and serves_most(scores, holders)
 
     holders = ease_envy(scores, holders) else break
   }
