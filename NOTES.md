@@ -1,7 +1,11 @@
 # Notes
 
 ## Open questions about the spec
-None.
+- Should `o` and `i` work in the middle of a number, as the other commands do? They look like 0 and
+  1, and `4o` has always been refused and not entered as 4. That's kept, so a number needs Enter or
+  an arrow before either key.
+- Should a sheet that was saved as UTF-16, or in an old Windows encoding, be read? Today only UTF-8
+  counts as text, and any other file is named as one that couldn't be read.
 
 ## Rules that must always hold
 1. Once the keepsakes are divided, every lot goes to exactly one cousin.
@@ -15,6 +19,13 @@ None.
    written.
 8. A file that the program can't read is never overwritten, and a rescue never replaces any file.
 9. No division gives more cousins a lot that they gave points to than the proposal does.
+10. A cousin's score sheet gives away nothing of anyone else's points or choices, or of who holds
+    what.
+11. Reading a sheet changes only that cousin's points and choices, and leaves them with exactly a
+    hundred spent. A refused one changes nothing.
+12. If a cousin has spent all hundred, sending their sheet and reading it straight back changes
+    nothing, whatever the names.
+13. Sending sheets never replaces a file, and nothing is ever written to returned-sheets.
 
 ## Other rules
 - Nothing is proposed until everyone has spent all hundred points.
@@ -36,7 +47,8 @@ None.
   would replace good points.
 - A cousin gets a copy of each keepsake that they gave points to and didn't get, and can ask for any
   other copy or turn one down.
-- A choice about a copy stays through swaps and changes of points.
+- A choice about a copy stays through swaps and changes of points. Only `c` or a score sheet changes
+  it.
 - Printing is plain text, with a page for each list, for the family to send to a printer.
 - If the promise is broken or anyone has points left, the lists begin with one "Before you pack"
   sheet, on the screen and on paper. It names each breach, and each such cousin with the points that
@@ -55,3 +67,27 @@ None.
   file. The closing message names the rescue file, or says that none could be written. The exit code
   is then 1, unless a signal ended the run.
 - A signal that comes during the last save or the rescue takes effect once that's done.
+- A sheet's file is named by the cousin's column and name, as in 2-Ben.txt. A character that some
+  disks don't allow becomes `_`, and a very long name is cut short.
+- If sending fails partway, the sheets that were written stay, and the next `o` takes a new folder.
+  With no cousins or no keepsakes, it's refused.
+- A sheet's first line is the first that isn't blank or a comment. Line numbers count every line.
+- If a cousin has no returned sheet, the screen names whatever in the folder couldn't be read as
+  text, which includes links and folders. If they have several, it names those. Nothing changes.
+- In a sheet, blank lines, comments, order, case, spaces around a line or its parts, Windows line
+  ends and a byte order mark make no difference.
+- Brackets hold a whole number from 0 to 100, `copy` or `no copy`, a number and then one of those,
+  or nothing. No number means 0, and so does leaving a keepsake out. With neither phrase, the choice
+  about that copy stays.
+- A sheet's numbers are scaled to a hundred. Each gets its proportion, rounded down, and the points
+  left over go one each to the largest remainders, or on a tie to the higher row.
+- A number above 0 that shrinks to 0 asks for a copy, unless the cousin has turned that copy down,
+  either on the sheet or earlier.
+- A name that isn't in the table is skipped if it has no number above 0 and neither phrase.
+  Otherwise the sheet is refused, as is one that lists a keepsake twice or has any other line that
+  doesn't fit, such as brackets with no name. The refusal gives the file, the first such line and
+  what's wrong. A sheet with no number above 0 is refused as not filled in.
+- After a sheet is read, the screen names the file, what its numbers came to if they were scaled,
+  and every keepsake that was left out or shrank to 0. A long report gets a page that scrolls.
+- Reading a sheet is one change, which one `u` undoes. If the table already agrees with the sheet,
+  the screen says so, and there's nothing to undo.
