@@ -14,12 +14,19 @@ import extra/tui { Style }
 import ./app { App }
 import ./family { Family }
 import ./packing
+import ./sheet_files
 import ./table_file { TableFile }
 import ./view
 
-// Nothing writes to the disk but the save, which looks at what it would replace, the rescue, which
-// replaces nothing, and the lists.
-claim never uses files except [files.read, TableFile.save, table_file.rescue, write_lists]
+// Nothing writes to the disk but the save, which looks at what it would replace, the rescue and
+// the score sheets, which replace nothing, and the lists.
+claim never uses files except [
+  files.read,
+  TableFile.save,
+  table_file.rescue,
+  sheet_files.send,
+  write_lists,
+]
 
 // Divides keepsakes among cousins, and keeps the table in FILE.
 data Options {
@@ -85,6 +92,23 @@ fn write_lists(edit state: State) {
   state.app.tell("Wrote {packing.file.display()}, with a sheet for each list.")
 }
 
+fn send_sheets(edit app: App) {
+  if app.place() is none or app.cousin() is none {
+    return app.warn("There are no sheets to write. Add a cousin and a keepsake first.")
+  }
+
+  folder = sheet_files.send(app.family) catch e {
+    return app.warn("Couldn't write the sheets: {e}")
+  }
+
+  app.tell("Wrote a score sheet for each cousin in {folder.display()}.")
+}
+
+// This comes after the table's own keys, so an o that's typed for a 0 is still part of the number.
+fn sheet_keys(edit app: App) {
+  if ui.is_pressed(:char('o')) { send_sheets(edit app) }
+}
+
 fn print_lists(family: Family) -> u8 {
   if not family.is_divided() { return io.report(1, "albums: nothing has been divided yet") }
   io.write_stdout(packing.printout(family)) catch e {
@@ -101,6 +125,7 @@ fn run_on_screen(edit state: State) -> ui.Ending {
   (ending, received) = terminal.full_screen(time_to_stop, screen => with ScreenIo = screen.io() {
     ui.run(edit state, options, (edit draft, edit provider) => with ui.View = edit provider {
       view.show(edit draft.app)
+      if draft.app.page is none { sheet_keys(edit draft.app) }
       autosave(edit draft)
       if draft.app.page?.is_printable == true and ui.is_pressed(:char('w')) {
         write_lists(edit draft)

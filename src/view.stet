@@ -194,6 +194,7 @@ const help_introduction: List<Text> = [
   "0-9     type points, and then Enter or an arrow",
   "Delete  clear the points",
   "Esc     cancel the digits, a tie or a swap",
+  "o       write a private score sheet for each cousin, in score-sheets",
 ]
 
 fn help_page() -> Page {

@@ -1,0 +1,44 @@
+// The folder that score sheets are sent out from.
+import file_details
+import io
+import ./family { Family }
+import ./sheet
+
+const sent_folder: Path = "score-sheets"
+
+// Writes each cousin's sheet into a new folder, and returns that folder.
+pub fn send(family: Family) -> Path {
+  // It never replaces or removes a file.
+  claim never uses files except [io.make_folders, file_details.make_folder, io.save_new]
+
+  folder = make_new_folder()
+  for cousin, name in family.cousins {
+    io.save_new("{folder}/{file_name(cousin, name)}", sheet.text_for(family, cousin))
+  }
+
+  folder
+}
+
+// Makes the first of 1, 2 and so on that's free. Two runs can't both make the same one.
+fn make_new_folder() -> Path {
+  io.make_folders(sent_folder)
+  var number = 0
+  loop {
+    number += 1
+    folder: Path = "{sent_folder}/{number}"
+    file_details.make_folder(folder, 0o777) catch io.Error { reason: :exists, .. } { continue }
+    return folder
+  }
+}
+
+// Sheets are passed on to other people's computers, so this has what Windows forbids too.
+const forbidden_in_file_names = ascii_set(`/\:*?"<>|`)
+
+// Most disks allow 255 bytes, which also have to hold the number and the extension.
+const longest_name_bytes = 240
+
+// The column's number keeps apart two names that come out alike. It also stops a file from being
+// hidden by a leading dot, or taken for a device such as CON.
+fn file_name(cousin: Size, name: Str) -> Text {
+  "{cousin + 1}-{name.first_bytes(longest_name_bytes).split_in(forbidden_in_file_names).join("_")}.txt"
+}
