@@ -584,3 +584,86 @@ pub fn Family.choose_copy(edit self, place: Place, cousin: Size, is_wanted: Bool
 
   @lots[place.lot].keepsakes[place.at].marks[cousin].wants_copy = is_wanted
 }
+
+pub spec fn lot_marks(lot: Lot, cousin: Size) -> [Mark] {
+  lot.keepsakes.map(keepsake => keepsake.marks.get(cousin) else Mark {})
+}
+
+// One cousin's marks, in the order of the table's rows.
+pub spec fn column_of(lots: [Lot], cousin: Size) -> [Mark] {
+  claim result.sum(mark => mark.points) == total_points(lots, cousin)
+
+  last = lots.last() else return []
+  column_of(lots[..lots.size - 1], cousin) + lot_marks(last, cousin)
+}
+
+pub fn Family.column(self, cousin: Size) -> List<Mark> {
+  require cousin < @cousins.size
+  claim result == column_of(@lots, cousin)
+
+  var marks = List<Mark>()
+  for at, lot in @lots {
+    invariant marks == column_of(@lots[..at], cousin)
+
+    marks.extend(lot.keepsakes.map(keepsake => keepsake.marks[cousin]))
+  }
+
+  marks
+}
+
+// The holder, the keepsakes and everyone else's marks are the same.
+pub spec fn differs_only_for(cousin: Size, before: Lot, after: Lot) -> Bool {
+  after.holder == before.holder
+    and after.keepsakes.size == before.keepsakes.size
+    and every at in 0..before.keepsakes.size {
+      (was, now) = (before.keepsakes[at], after.keepsakes[at])
+      now.name == was.name
+        and now.marks.size == was.marks.size
+        and every other in 0..was.marks.size {
+          other == cousin or now.marks[other] == was.marks[other]
+        }
+    }
+}
+
+pub spec fn Family.differs_only_for(self, cousin: Size, before: Family) -> Bool {
+  @cousins == before.cousins
+    and @lots.size == before.lots.size
+    and every lot in 0..@lots.size { differs_only_for(cousin, before.lots[lot], @lots[lot]) }
+}
+
+// Replaces all of one cousin's marks at once.
+pub fn Family.set_column(edit self, cousin: Size, marks: [Mark]) {
+  require cousin < @cousins.size
+  proved require marks.size == column_of(@lots, cousin).size
+  proved require marks.sum(mark => mark.points) == 100
+  claim column_of(@lots, cousin) == marks and total_points(@lots, cousin) == 100
+  claim @differs_only_for(cousin, old self)
+
+  var lots = List<Lot>(), row = 0
+  for at, lot in @lots {
+    invariant lots.size == at and row == column_of(@lots[..at], cousin).size
+    invariant row <= marks.size and column_of(lots, cousin) == marks[..row]
+    invariant every done in 0..at { differs_only_for(cousin, @lots[done], lots[done]) }
+    invariant every other in 0..@cousins.size {
+      other == cousin or total_points(lots, other) == total_points(@lots[..at], other)
+    }
+
+    end = row + lot.keepsakes.size
+    lots.push(lot.with_marks(cousin, marks[row..end], @cousins.size))
+    row = end
+  }
+
+  @lots = lots
+}
+
+fn Lot.with_marks(self, cousin: Size, marks: [Mark], count: Size) -> Lot {
+  proved require is_complete(self, count) and cousin < count and marks.size == @keepsakes.size
+  claim lot_marks(result, cousin) == marks and differs_only_for(cousin, self, result)
+  claim every other in 0..count {
+    other == cousin or lot_points(result, other) == lot_points(self, other)
+  }
+
+  var lot = copy self
+  for at, mark in marks { lot.keepsakes[at].marks[cousin] = mark }
+  lot
+}

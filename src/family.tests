@@ -173,3 +173,16 @@ test "in any division, removing a cousin who holds nothing leaves each lot with 
     expect family.holders().map(holder => family.cousins[holder]) == names
   }
 }
+
+test "a whole column is replaced at once, though a cell at a time would go over a hundred" {
+  var family = divided_family()
+  _ = family.tie(2, 0)
+  before = copy family
+  marks = [Mark { wants_copy: true }, Mark { points: 90, wants_copy: false }, Mark { points: 10 }]
+  family.set_column(1, marks)
+  expect family.column(1) == marks and family.lots[1].points(1) == 100
+  expect family.column(0) == before.column(0) and family.holders() == before.holders()
+
+  family.set_column(1, before.column(1))
+  expect family == before
+}
