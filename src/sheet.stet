@@ -1,7 +1,8 @@
 // The text of a cousin's private score sheet, as it's sent out and as it's read back.
 import unicode
 import ./envy { Points }
-import ./family { Family, Lot, Mark, Name }
+import ./family { Family, Lot, Mark, Name, column_of }
+import ./scaling
 
 const heading = "Score sheet for"
 
@@ -100,6 +101,85 @@ pub fn is_for(cousin: Name, text: Str) -> Bool {
 pub type Fault = malformed | bad_brackets | unknown(name: Text) | repeated(name: Text)
 
 pub type Refused = bad_line(number: Int, Fault) | not_filled_in
+
+// What a sheet comes to. `marks` is the cousin's new column, and `total` is what the numbers added
+// up to before they were scaled.
+pub data Reading { marks: List<Mark>, total: Int, left_out: List<Name>, shrunk: List<Name> }
+
+// The text has to be one that `is_for` this cousin.
+pub fn interpret(family: Family, cousin: Size, text: Str) -> Reading {
+  require cousin < family.cousins.size
+  claim if succeeds {
+    result.marks.size == column_of(family.lots, cousin).size
+      and result.marks.sum(mark => mark.points) == 100
+  }
+
+  names = family.places().map(place => family.keepsake(place).name)
+  written = parse(names, text)
+  marks = new_marks(written, family.column(cousin))
+
+  var total = 0, left_out = List<Name>(), shrunk = List<Name>()
+  for row, name in names {
+    if written[row] is some(mark) {
+      total += mark.points
+      if mark.points > 0 and marks[row].points == 0 { shrunk.push(name) }
+    } else {
+      left_out.push(name)
+    }
+  }
+
+  Reading { marks, total, left_out, shrunk }
+}
+
+fn number_in(written: Mark?) -> Points { written?.points else 0 }
+
+// Returns the column that replaces `before`.
+fn new_marks(written: [Mark?], before: [Mark]) -> List<Mark> {
+  require written.size == before.size
+  claim fails == every each in written { number_in(each) == 0 }
+  claim if succeeds {
+    result.size == before.size and result.sum(mark => mark.points) == 100
+  }
+
+  // A keepsake that's left out gets 0, and its copy is as it was.
+  claim if succeeds {
+    every row in 0..before.size {
+      if written[row] is none { result[row] == Mark { ..before[row], points: 0 } }
+    }
+  }
+
+  // A choice on the sheet counts, and otherwise an earlier one stays.
+  claim if succeeds {
+    every row in 0..before.size {
+      if (written[row]?.wants_copy else before[row].wants_copy) is some(is_wanted) {
+        result[row].wants_copy == is_wanted
+      } else {
+        // With no choice at all, a copy is asked for just when a number has shrunk to 0.
+        has_shrunk = number_in(written[row]) > 0 and result[row].points == 0
+        if has_shrunk { result[row].wants_copy == true } else { result[row].wants_copy is none }
+      }
+    }
+  }
+
+  // A full hundred that comes back as it was sent changes nothing.
+  claim if before.sum(mark => mark.points) == 100
+      and (every row in 0..before.size { written[row] == before[row] }) {
+    succeeds and result == before
+  }
+
+  numbers = written.map(each => number_in(each))
+  prove if (every row in 0..before.size { written[row] == before[row] }) {
+    numbers == before.map(mark => mark.points)
+  }
+
+  if numbers.all(number => number == 0) { fail Refused.not_filled_in }
+  points = scaling.to_budget(numbers)
+  List.filled_by(before.size, row => {
+    chosen = written[row]?.wants_copy else before[row].wants_copy
+    has_shrunk = numbers[row] > 0 and points[row] == 0
+    Mark { points: points[row], wants_copy: if has_shrunk { chosen else true } else { chosen } }
+  })
+}
 
 // Returns what a sheet has in the brackets for each of the keepsakes, or none if it leaves one out.
 fn parse(keepsakes: [Name], text: Str) -> List<Mark?> {

@@ -1,3 +1,4 @@
+import random
 import ./family { Keepsake }
 import ./samples { drawn_family }
 
@@ -108,4 +109,158 @@ test "the first line that's wrong is the one that's given, counting blank lines 
 test "a name that isn't in the table is skipped if nothing is asked of it" {
   text = "Score sheet for Ada\n[0] Letters\n[ ] Letters\n[5][1] # COPY\n[] Photo"
   expect parse(keepsakes, text) == [none, Mark { points: 5 }, Mark {}]
+}
+
+test "a number that shrinks to 0 asks for a copy, unless that copy was turned down" {
+  (earlier, phrase, is_wanted) = each<(Bool?, Str, Bool)>(
+    (none, "", true),
+    (false, "", false),
+    (false, "copy", true),
+    (true, "no copy", false),
+  )
+
+  var family = drawn_family(1, 1, 1)
+  for name in keepsakes { family.add_keepsake(name) }
+  last = family.places().size - 1
+  if earlier is some(choice) { family.choose_copy(family.places()[last], 0, choice) }
+
+  reading = interpret(family, 0, "Score sheet for C0\n[100] K0\n[100] Album\n[1 {phrase}] Photo")
+  expect reading.marks[last] == Mark { points: 0, wants_copy: is_wanted }
+  expect reading.total == 201 and reading.shrunk == ["Photo"]
+}
+
+// A plain model, from the ticket's words, which calls none of the program's code.
+fn modeled_points(numbers: [Int]) -> List<Int> {
+  total = numbers.sum()
+  var points = numbers.map(number => number * 100 / total)
+  rows =
+    List.filled_by(numbers.size, row => row).sorted_by(row => (-(numbers[row] * 100 % total), row))
+  left_over = 100 - points.sum()
+  for row in rows[..left_over] { points[row] += 1 }
+  points
+}
+
+fn drawn_spaces(edit rng: random.Rng) -> Text { ["", "", " ", "  ", "\t", "\u{a0}"][rng.below(6)] }
+
+// Writes a keepsake's line as a cousin might, with a stray line or two after it.
+fn untidy_line(edit rng: random.Rng, number: Int, phrase: Str, name: Str) -> Text {
+  shown = if number == 0 and rng.below(2) == 0 { "" } else { "{number}" }
+  var line = ""
+  for part in ["[", shown, phrase, "]", name, ""] { line.add(drawn_spaces(edit rng) + part) }
+  if rng.below(2) == 0 { line = line.upper_ascii() } else { line = line.lower_ascii() }
+  line + ["\n", "\r\n", "\n\n", "\r\n # [5] K0\r\n", "\n[ ] Letters\n"][rng.below(5)]
+}
+
+test "however untidy a sheet is, it's read as a plain model says" (
+  seed: Int,
+  cousins: CousinCount,
+  lots: LotCount,
+) {
+  family = drawn_family(seed, cousins, lots)
+  var rng = random.new(seed), lines = List<Text>(), numbers = List<Int>()
+  var choices = List<Bool?>(), left_out = List<Name>()
+  cousin = rng.below(cousins)
+  all = family.lots.flat_map(lot => lot.keepsakes)
+  for keepsake in all {
+    var number = 0, choice = keepsake.marks[cousin].wants_copy
+    if rng.below(5) == 0 {
+      left_out.push(keepsake.name)
+    } else {
+      number = [0, 1, 1, 100, rng.below(101)][rng.below(5)]
+      phrase = ["", "", "copy", "no copy"][rng.below(4)]
+      if phrase != "" { choice = phrase == "copy" }
+      lines.push(untidy_line(edit rng, number, phrase, keepsake.name))
+    }
+
+    numbers.push(number)
+    choices.push(choice)
+  }
+
+  rng.shuffle(edit lines)
+  text = "Score sheet for C{cousin}\n{lines.join("")}"
+  if numbers.sum() == 0 {
+    expect interpret(family, cousin, text) fails Refused.not_filled_in
+    return
+  }
+
+  var marks = List<Mark>(), shrunk = List<Name>()
+  for row, points in modeled_points(numbers) {
+    if numbers[row] > 0 and points == 0 {
+      shrunk.push(all[row].name)
+      if choices[row] != false { choices[row] = true }
+    }
+
+    marks.push(Mark { points: Points(points), wants_copy: choices[row] })
+  }
+
+  expect interpret(family, cousin, text)
+    == Reading { marks, total: numbers.sum(), left_out, shrunk }
+}
+
+// Pieces of names that might be taken for part of a sheet, or for each other.
+const awkward: List<Text> = [
+  "[",
+  "]",
+  "#",
+  " ",
+  "\u{a0}",
+  "\u{2000}",
+  "\u{feff}",
+  "\u{200b}",
+  "\u{301}",
+  "\u{345}",
+  "5",
+  "copy",
+  "no",
+  "Score sheet for",
+  "/",
+  "a",
+  "A",
+  "ß",
+  "İ",
+  "Σ",
+]
+
+fn awkward_name(edit rng: random.Rng) -> Name? {
+  var name = ""
+  for _ in 0..=rng.below(4) { name.add(awkward[rng.below(awkward.size)]) }
+  Name.of(name)
+}
+
+fn expect_round_trips(take family: Family) {
+  first = family.places()[0]
+  for cousin, name in copy family.cousins {
+    points = family.keepsake(first).marks[cousin].points + family.points_left(cousin)
+    family.set_points(first, cousin, points)
+    text = text_for(family, cousin)
+    expect family.cousins.filter(each => is_for(each, text)) == [name]
+    expect interpret(family, cousin, text)
+      == Reading { marks: family.column(cousin), total: 100, left_out: [], shrunk: [] }
+  }
+}
+
+test "a sheet that's read straight back is its cousin's alone, and changes nothing" (
+  seed: Int,
+  cousins: CousinCount,
+  lots: LotCount,
+) {
+  var family = drawn_family(seed, cousins, lots), rng = random.new(seed)
+
+  // A name that's taken is refused, which leaves the plain one.
+  for cousin in 0..cousins {
+    family.rename_cousin(cousin, awkward_name(edit rng) else continue) catch _ {}
+  }
+
+  for place in family.places() {
+    family.rename_keepsake(place, awkward_name(edit rng) else continue) catch _ {}
+  }
+
+  expect_round_trips(family)
+}
+
+test "so is one with any name at all" (name: Name, seed: Int) {
+  var family = drawn_family(seed, 1, 1)
+  family.rename_cousin(0, name)
+  family.rename_keepsake(family.places()[0], name) catch _ {}
+  expect_round_trips(family)
 }
