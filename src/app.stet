@@ -2,9 +2,10 @@
 // screen or the disk.
 import unicode
 import ./envy { Opinion }
-import ./family { Family, Name, Place, Refusal }
+import ./family { Family, Name, Place, Refusal, total_points }
 import ./packing
-import ./wording
+import ./sheet
+import ./wording { Remark }
 
 // What a name is being asked for.
 pub table Question | title: Str {
@@ -14,8 +15,13 @@ pub table Question | title: Str {
   cousin_name      | "Rename the cousin"
 }
 
-// Text that's shown in place of the table.
-pub data Page { title: Text, paragraphs: List<Text>, is_printable: Bool = false }
+// Text that's shown in place of the table. If it `can_undo`, it describes the latest change.
+pub data Page {
+  title: Text,
+  paragraphs: List<Text>,
+  is_printable: Bool = false,
+  can_undo: Bool = false,
+}
 
 pub data Notice { text: Text = "", is_warning: Bool = false }
 
@@ -308,6 +314,43 @@ pub fn App.show_lists(edit self) {
     paragraphs: text.lines().map(line => Text(line)),
     is_printable: true,
   }
+}
+
+// Four rows of an ordinary terminal.
+const widest_notice = 4 * 80
+
+// Shows the remarks below the table, or on a page that scrolls if they'd crowd it out.
+pub fn App.report(edit self, remarks: [Remark], is_warning: Bool = false, can_undo: Bool = false) {
+  text = remarks.map(remark => remark.as_sentence()).join(" ")
+  if unicode.display_width(text) <= widest_notice {
+    @notice = Notice { text, is_warning }
+  } else {
+    @notice = Notice {}
+    paragraphs = remarks.flat_map(remark => remark.as_lines())
+    @page = Page { title: "Score sheet", paragraphs, can_undo }
+  }
+}
+
+pub fn App.read_sheet(edit self, cousin: Size, file: Str, text: Str) {
+  require cousin < @family.cousins.size
+
+  // It changes only that cousin's marks, and leaves them with exactly a hundred spent.
+  claim if sheet.interpret returned _ {
+    @family.differs_only_for(cousin, old @family) and total_points(@family.lots, cousin) == 100
+  } else {
+    @family == old @family
+  }
+
+  reading = sheet.interpret(@family, cousin, text) catch reason {
+    return @warn(wording.sheet_refused(file, reason))
+  }
+
+  has_changed = reading.marks != @family.column(cousin)
+  _ = @change((edit family) => family.set_column(cousin, reading.marks))
+  @report(
+    wording.sheet_read(@family.cousins[cousin], file, reading, has_changed),
+    can_undo: has_changed,
+  )
 }
 
 // Describes the cell under the cursor, with its names in full, since the table may cut them short.

@@ -178,7 +178,13 @@ fn text_page(edit state: App) {
 
   if not state.notice.text.is_empty() { notice(state) }
   printing = if page.is_printable { "w write them to {packing.file.display()}  " } else { "" }
-  ui.label("↑↓ scroll  {printing}Esc back", style: Style { dim: true })
+  undoing = if page.can_undo { "u undo  " } else { "" }
+  ui.label("↑↓ scroll  {printing}{undoing}Esc back", style: Style { dim: true })
+  if page.can_undo and is_pressed(edit state, :char('u')) {
+    state.page = none
+    state.undo()
+  }
+
   if is_pressed(edit state, :escape) or is_pressed(edit state, :char('q')) { state.page = none }
 }
 

@@ -545,3 +545,31 @@ test "at any stage, the cell under the cursor has its keepsake and its cousin na
   expect screen.contains("Photographs from the farm and the seaside, part {row}x")
   expect screen.contains("Second cousin once removed {column}x")
 }
+
+// C0's sheet lists only three of the keepsakes.
+fn with_long_report(family: Family) -> Terminal {
+  var terminal = showing(family)
+  terminal.state.read_sheet(0, "reply.txt", "Score sheet for C0\n[100] K0\n[100] K1\n[1] K2")
+  terminal
+}
+
+test "a long report on a sheet scrolls to every name, and one u undoes the reading" {
+  family = drawn_family(1, 3, 60)
+  var terminal = with_long_report(family)
+  var seen = terminal.press("")
+  expect seen.contains("Read C0's sheet from reply.txt.") and seen.contains("came to 201")
+  expect seen.replace(" ┃", "").contains("│ Shrank to 0: │\n│ K2 │\n│ Left out")
+
+  for _ in family.places() { seen.add(terminal.press(down)) }
+  for row in 3..family.places().size { expect seen.contains("│ K{row} ") }
+  expect terminal.state.family != family
+  expect terminal.press("u").contains("Undone.") and terminal.state.family == family
+}
+
+test "a sheet that's read again says that it changes nothing, and its page offers no undo" {
+  family = with_long_report(drawn_family(1, 3, 60)).state.family
+  var terminal = with_long_report(family)
+  screen = terminal.press("u")
+  expect screen.contains("which changes nothing") and not screen.contains("u undo")
+  expect terminal.press("qu").contains("nothing to undo") and terminal.state.family == family
+}

@@ -1,6 +1,7 @@
-// Puts refusals, unspent points, lots and envy into words.
+// Puts refusals, unspent points, lots, envy and what came of a score sheet into words.
 import ./envy { Opinion }
 import ./family { Family, Refusal, total_points }
+import ./sheet { Reading, Refused }
 
 pub fn refusal(reason: Refusal) -> Text {
   match reason {
@@ -92,4 +93,49 @@ pub fn breaches(family: Family, opinions: [List<Opinion>]) -> List<Grievance> {
   }
 
   grievances(family, opinions).filter(each => each.breaks_promise)
+}
+
+// A sentence, and any names that it leads up to.
+pub data Remark { text: Text, names: List<Text> = [] }
+
+pub fn Remark.as_sentence(self) -> Text {
+  if @names.is_empty() { "{@text}." } else { "{@text}: {@names.join("; ")}." }
+}
+
+pub fn Remark.as_lines(self) -> List<Text> {
+  var lines: List<Text> = [if @names.is_empty() { "{@text}." } else { "{@text}:" }]
+  for name in @names { lines.push("  {name}") }
+  lines
+}
+
+// Says nothing if there are no names.
+pub fn listing(text: Str, names: [Text]) -> List<Remark> {
+  if names.is_empty() { [] } else { [Remark { text, names }] }
+}
+
+pub fn sheet_read(cousin: Str, file: Str, reading: Reading, has_changed: Bool) -> List<Remark> {
+  outcome = if has_changed { "" } else { ", which changes nothing" }
+  var remarks: List<Remark> = [Remark { text: "Read {cousin}'s sheet from {file}{outcome}" }]
+  if reading.total != 100 {
+    remarks.push(Remark { text: "Its numbers came to {reading.total}, and were scaled to 100" })
+  }
+
+  remarks
+    + listing("Shrank to 0", reading.shrunk)
+    + listing("Left out, so given 0", reading.left_out)
+}
+
+pub fn sheet_refused(file: Str, reason: Refused) -> Text {
+  :bad_line(number, fault) =
+    reason else return "Refused {file}: it's not filled in, since it has no number above 0."
+
+  problem = match fault {
+    :malformed => "a line needs brackets and then a keepsake's name, as in [30] Album"
+    :bad_brackets =>
+      `brackets can hold only a whole number from 0 to 100, and then "copy" or "no copy"`
+    :unknown(name) => "{name} isn't in the table"
+    :repeated(name) => "{name} is listed twice"
+  }
+
+  "Refused {file}, line {number}: {problem}."
 }
