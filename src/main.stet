@@ -17,6 +17,7 @@ import ./packing
 import ./sheet_files
 import ./table_file { TableFile }
 import ./view
+import ./wording
 
 // Nothing writes to the disk but the save, which looks at what it would replace, the rescue and
 // the score sheets, which replace nothing, and the lists.
@@ -104,9 +105,27 @@ fn send_sheets(edit app: App) {
   app.tell("Wrote a score sheet for each cousin in {folder.display()}.")
 }
 
-// This comes after the table's own keys, so an o that's typed for a 0 is still part of the number.
+// Reads the sheet of the cousin under the cursor.
+fn read_sheet(edit app: App) {
+  cousin = app.cousin() else return app.warn("There's no sheet to read. Add a cousin first.")
+  name = app.family.cousins[cousin]
+  found = sheet_files.find(name) catch e { return app.warn("Couldn't look for a sheet: {e}") }
+  folder = sheet_files.returned_folder.display()
+  match found.sheets {
+    [only] => app.read_sheet(cousin, only.file, only.text)
+    [] => app.report(wording.no_sheet(name, folder, found.unreadable), is_warning: true)
+    else => {
+      files = found.sheets.map(each => each.file)
+      app.report(wording.rival_sheets(name, folder, files), is_warning: true)
+    }
+  }
+}
+
+// This comes after the table's own keys, so an o or an i that's typed for a digit is still part of
+// the number.
 fn sheet_keys(edit app: App) {
   if ui.is_pressed(:char('o')) { send_sheets(edit app) }
+  if ui.is_pressed(:char('i')) { read_sheet(edit app) }
 }
 
 fn print_lists(family: Family) -> u8 {

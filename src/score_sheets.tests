@@ -1,8 +1,10 @@
 // These tests send score sheets through whole copies of the program, on a simulated machine.
 import system { FakeDisk }
 import extra/tui
-import server/scenarios { HostProcess, read_file, set_disk_fault, start_command, wait, write_file }
-import ./family { Family }
+import server/scenarios {
+  HostProcess, read_file, read_file_bytes, set_disk_fault, start_command, wait, write_file,
+}
+import ./family { Family, gets_copy }
 import ./main
 import ./table_file
 
@@ -68,6 +70,11 @@ test "Ben's sheet has his own points, and nothing that the others do shows in it
     second = sent(2)
     expect second[0].contains("[ ] Wedding album") and second[2].contains("[30 no copy] Wedding")
     expect second[1] == first[1] and sent(1) == first
+
+    before = contents("family.json")
+    write_file("returned-sheets/2-Ben.txt", second[1])
+    expect press(app, "i").contains("Read Ben's sheet from 2-Ben.txt, which changes nothing.")
+    expect contents("family.json") == before
   })
 }
 
@@ -110,6 +117,187 @@ test "runs that send at once each get a folder of their own" with scenarios {
     for folder in 1..=3 {
       expect apps.count(app => press(app, "").contains("in score-sheets/{folder}.")) == 1
       expect sent(folder) == sent(1)
+    }
+  })
+}
+
+fn points(cousin: Size) -> List<Int> { saved().column(cousin).map(mark => Int(mark.points)) }
+
+fn copies(cousin: Size) -> List<Text> {
+  saved().lots.flat_map(lot => {
+    lot.keepsakes.filter(each => gets_copy(lot, each, cousin)).map(each => Text(each.name))
+  })
+}
+
+test "Dev's numbers are scaled, and the higher row gets the odd point" with scenarios {
+  scenarios.run(main.main, autostart: false, () => {
+    app = proposed_example()
+    before = saved()
+    write_file(
+      "returned-sheets/dev",
+      """
+        Score sheet for Dev
+        [copy] Unknown man with a bicycle
+        [2] Christmas slides
+        [ ] School photographs
+        [ ] Tintype of the twins
+        [ ] Seaside album, 1961
+        [2] Farm photographs
+        [2 no copy] Oil portrait of Great-aunt Rose
+        [ ] Grandpa's navy album
+        [ ] Wedding portrait
+        [ ] Wedding album, 1952
+        """,
+    )
+
+    screen = press(app, "{right.repeat(3)}i")
+    expect screen.contains("Read Dev's sheet from dev. Its numbers came to 6, and were scaled")
+    expect not screen.contains("Left out") and screen.contains("to Dev 0 0 34 [66]")
+    expect points(3) == [0, 0, 0, 34, 33, 0, 0, 0, 33, 0] and saved().holders() == before.holders()
+    expect copies(3) == ["Unknown man with a bicycle"]
+  })
+}
+
+test "Ben's short reply breaks the promise, until one u undoes it" with scenarios {
+  scenarios.run(main.main, autostart: false, () => {
+    app = proposed_example()
+    _ = press(app, "{right}{down.repeat(4)}c")
+    before = saved()
+    lines = [
+      "\u{feff}score sheet for BEN",
+      "[50] farm photographs",
+      "[ 30 ]  CHRISTMAS SLIDES",
+      "[20] Seaside album, 1961",
+      "",
+    ]
+    write_file("returned-sheets/reply.txt", lines.join("\r\n"))
+
+    screen = press(app, "i")
+    expect screen.contains(
+      "Read Ben's sheet from reply.txt. Left out, so given 0: Wedding album, 1952; Wedding portrait; "
+        + "Grandpa's navy album; Oil portrait of Great-aunt Rose; Tintype of the twins; "
+        + "School photographs; Unknown man with a bicycle."
+    )
+    expect screen.contains("Promise broken: Ben envies Dev, 100 points to 0")
+    expect points(1) == [0, 0, 0, 0, 50, 20, 0, 0, 30, 0]
+    expect copies(1) == ["Seaside album, 1961", "Christmas slides"]
+    expect press(app, "u").contains("Promise kept") and saved() == before
+  })
+}
+
+test "Cleo gets a copy of what shrinks to 0, unless she turns it down" with scenarios {
+  (rest, expected, has_copy) = each(
+    ("[1] Farm photographs", [50, 0, 0, 50, 0], true),
+    ("[1 no copy] Farm photographs", [50, 0, 0, 50, 0], false),
+    ("[1] Farm photographs\n[100] Wedding portrait", [33, 33, 0, 33, 1], true),
+  )
+
+  scenarios.run(main.main, autostart: false, () => {
+    app = proposed_example()
+    write_file(
+      "returned-sheets/cleo",
+      "Score sheet for Cleo\n[100] Wedding album, 1952\n[100] Oil portrait of Great-aunt Rose\n{rest}",
+    )
+
+    screen = press(app, "{right}{right}i")
+    expect screen.contains("Shrank to 0: Farm photographs.") == (expected[4] == 0)
+    expect points(2)[..5] == expected and copies(2).has("Farm photographs") == has_copy
+  })
+}
+
+test "a line that doesn't fit refuses the whole sheet, and is pointed out" with scenarios {
+  (line, problem) = each(
+    ("[2.5] Christmas slides", "brackets can hold only"),
+    ("[101] Christmas slides", "brackets can hold only"),
+    ("[5 maybe] Christmas slides", "brackets can hold only"),
+    ("40 Christmas slides", "a line needs brackets"),
+    ("[ ] FARM PHOTOGRAPHS", "Farm photographs is listed twice."),
+    ("[10] Letters", "Letters isn't in the table."),
+    ("[copy] Letters", "Letters isn't in the table."),
+  )
+
+  scenarios.run(main.main, autostart: false, () => {
+    app = proposed_example()
+    before = saved()
+    write_file("returned-sheets/ada.txt", "Score sheet for Ada\n[60] Farm photographs\n{line}\n")
+    expect press(app, "i").contains("Refused ada.txt, line 3: {problem}") and saved() == before
+  })
+}
+
+test "empty brackets excuse an unknown name, but don't fill in a sheet" with scenarios {
+  scenarios.run(main.main, autostart: false, () => {
+    app = proposed_example()
+    before = saved()
+    write_file("returned-sheets/ada.txt", "Score sheet for Ada\n[ ] Farm photographs\n[ ] Letters")
+    expect press(app, "i").contains("Refused ada.txt: it's not filled in") and saved() == before
+
+    write_file("returned-sheets/ada.txt", "Score sheet for Ada\n[60] Farm photographs\n[ ] Letters")
+    expect press(app, "i").contains("came to 60") and points(0) == [0, 0, 0, 0, 100, 0, 0, 0, 0, 0]
+  })
+}
+
+test "a sheet is read only if its cousin has just one, and no file is touched" with scenarios {
+  scenarios.run(main.main, autostart: false, () => {
+    app = proposed_example()
+    before = saved()
+    expect press(app, "i").contains("There's no sheet for Ada in returned-sheets. s swap")
+
+    files: List<(Text, List<u8>)> = [
+      ("first.txt", concat(["Score sheet for Ada\n[1] Farm photographs"])),
+      ("second.txt", concat(["Score sheet for ADA\n[1] Christmas slides"])),
+      ("third.txt", concat(["Score sheet for Ben\n[1] Christmas slides"])),
+      ("us.jpg", [0xff, 0xd8, 0xff, 0xe0, 0x00, 0x10]),
+    ]
+
+    for (name, bytes) in files { write_file("returned-sheets/{name}", bytes) }
+    expect press(app, "i").contains("none was read: first.txt; second.txt.") and saved() == before
+    expect press(app, "{right}i").contains("Read Ben's sheet from third.txt.")
+      and points(1)[8] == 100
+    expect press(app, "{right}i")
+      .contains("There's no sheet for Cleo in returned-sheets. Couldn't be read as text: us.jpg.")
+    for (name, bytes) in files { expect read_file_bytes("returned-sheets/{name}") == bytes }
+  })
+}
+
+test "it says so if there's no cousin to read for, or the folder can't be read" with scenarios {
+  scenarios.run(main.main, autostart: false, () => {
+    write_file("returned-sheets", "shopping list")
+    app = open_table()
+    expect press(app, "i").contains("Add a cousin first.")
+    expect press(app, "AAda\r\ri").contains(`Couldn't look for a sheet: "returned-sheets`)
+  })
+}
+
+test "an i in a number, in a name or on a page reads no sheet" with scenarios {
+  keys = each("2i\r", "ai", "?i", "li")
+  scenarios.run(main.main, autostart: false, () => {
+    app = proposed_example()
+    before = saved()
+    write_file("returned-sheets/ada.txt", "Score sheet for Ada\n[60] Farm photographs")
+    _ = press(app, keys)
+    expect saved() == before
+  })
+}
+
+test "names that look like paths or like parts of a sheet go out and come back" with scenarios {
+  scenarios.run(main.main, autostart: false, () => {
+    app = open_table()
+    _ = press(app, "A../Zoë\rA/B\rA_B\r\ra[1] # copy\r# 2\rScore sheet for A/B\r\r")
+    for keys in ["100\x1b[D", "\x1b[H60\r40\x1b[D", "\x1b[H1\r2\r97c"] { _ = press(app, keys) }
+    before = saved()
+    expect [0, 1, 2].all(cousin => before.points_left(cousin) == 0)
+
+    _ = press(app, "o")
+    files = ["1-.._Zoë.txt", "2-A_B.txt", "3-A_B.txt"]
+    for file in files {
+      write_file("returned-sheets/{file}", contents("score-sheets/1/{file}"))
+    }
+
+    for cousin, file in files {
+      expect press(app, "i")
+        .contains("{before.cousins[cousin]}'s sheet from {file}, which changes nothing")
+      expect saved() == before
+      _ = press(app, right)
     }
   })
 }

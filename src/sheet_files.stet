@@ -1,10 +1,11 @@
-// The folder that score sheets are sent out from.
+// The folders that score sheets are sent out from, and read back from.
 import file_details
 import io
-import ./family { Family }
+import ./family { Family, Name }
 import ./sheet
 
 const sent_folder: Path = "score-sheets"
+pub const returned_folder: Path = "returned-sheets"
 
 // Writes each cousin's sheet into a new folder, and returns that folder.
 pub fn send(family: Family) -> Path {
@@ -41,4 +42,41 @@ const longest_name_bytes = 240
 // hidden by a leading dot, or taken for a device such as CON.
 fn file_name(cousin: Size, name: Str) -> Text {
   "{cousin + 1}-{name.first_bytes(longest_name_bytes).split_in(forbidden_in_file_names).join("_")}.txt"
+}
+
+pub data Returned { file: Text, text: Text }
+
+// The sheets that name one cousin, and the files that couldn't be read as text.
+pub data Found { sheets: List<Returned> = [], unreadable: List<Text> = [] }
+
+pub fn find(cousin: Name) -> Found {
+  claim never uses files except [files.read]
+
+  folder = io.Folder.open_to_read(returned_folder) catch io.Error { reason: :missing, .. } {
+    return Found {}
+  }
+
+  var found = Found {}
+  for file in folder.list_names() {
+    text = read_as_text(folder, file) catch _ {
+      found.unreadable.push(file)
+      continue
+    }
+
+    if sheet.is_for(cousin, text) { found.sheets.push(Returned { file, text }) }
+  }
+
+  found
+}
+
+// Text has no zero bytes, so this gives up on a picture or a film without reading it all.
+fn read_as_text(folder: io.Folder, name: Str) -> Text {
+  file = folder.open(name)
+  var contents = List<u8>()
+  file.read_with(chunk => {
+    if chunk.has(0) { fail file.error(:not_utf8) }
+    contents.extend(chunk)
+  })
+
+  contents.into_text() else fail file.error(:not_utf8)
 }

@@ -41,3 +41,24 @@ test "whatever fails, sending succeeds only if every sheet is there whole" {
     expect io.read_text("{folder}/{cousin + 1}-C{cousin}.txt") == sheet.text_for(family, cousin)
   }
 }
+
+test "only a cousin's own sheets are found, and whatever isn't text is named" {
+  expect find("Ada") == Found {} and not io.exists("returned-sheets")
+
+  text = "Score sheet for Ada\n[5] Café\n"
+  io.make_folders("returned-sheets/folder")
+  io.save("returned-sheets/folder/ada.txt", text)
+  io.save("returned-sheets/.reply", text)
+  io.save("returned-sheets/ada.txt", "Score sheet for Ben\n")
+  io.save("returned-sheets/empty", "")
+  io.save("returned-sheets/latin-1", concat(["Score sheet for Ada\n[5] Caf", [0xe9]]))
+  io.save("returned-sheets/locked", text)
+  io.save("returned-sheets/utf-16", "S\x00c\x00o\x00r\x00e\x00")
+  file_details.make_symlink(".reply", "returned-sheets/link")
+  Fs.denied = ["returned-sheets/locked"]
+
+  expect find("Ada") == Found {
+    sheets: [Returned { file: ".reply", text }],
+    unreadable: ["folder", "latin-1", "link", "locked", "utf-16"],
+  }
+}

@@ -201,6 +201,7 @@ const help_introduction: List<Text> = [
   "Delete  clear the points",
   "Esc     cancel the digits, a tie or a swap",
   "o       write a private score sheet for each cousin, in score-sheets",
+  "i       read this cousin's score sheet, from returned-sheets",
 ]
 
 fn help_page() -> Page {

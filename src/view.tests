@@ -573,3 +573,10 @@ test "a sheet that's read again says that it changes nothing, and its page offer
   expect screen.contains("which changes nothing") and not screen.contains("u undo")
   expect terminal.press("qu").contains("nothing to undo") and terminal.state.family == family
 }
+
+test "the help has both keys for score sheets" {
+  var terminal = with_names()
+  screen = terminal.press("?")
+  expect screen.contains("o write a private score sheet")
+    and screen.contains("i read this cousin's")
+}

@@ -109,8 +109,17 @@ pub fn Remark.as_lines(self) -> List<Text> {
 }
 
 // Says nothing if there are no names.
-pub fn listing(text: Str, names: [Text]) -> List<Remark> {
+fn listing(text: Str, names: [Text]) -> List<Remark> {
   if names.is_empty() { [] } else { [Remark { text, names }] }
+}
+
+pub fn no_sheet(cousin: Str, folder: Str, unreadable: [Text]) -> List<Remark> {
+  [Remark { text: "There's no sheet for {cousin} in {folder}" }]
+    + listing("Couldn't be read as text", unreadable)
+}
+
+pub fn rival_sheets(cousin: Str, folder: Str, files: [Text]) -> List<Remark> {
+  listing("There's more than one sheet for {cousin} in {folder}, so none was read", files)
 }
 
 pub fn sheet_read(cousin: Str, file: Str, reading: Reading, has_changed: Bool) -> List<Remark> {
