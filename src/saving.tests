@@ -318,3 +318,16 @@ test "whatever fails during a rescue, a file that it names is whole" with scenar
     expect rescued(2) == example_with("Letters") or (rescued(2) is none and not is_promised)
   })
 }
+
+test "a signal that comes while sheets are being written doesn't cost the changes" with scenarios {
+  signal = each(fatal_signals[..5])
+  scenarios.run(main.main, autostart: false, () => {
+    app = with_unsaved("Letters")
+    set_disk_fault(:slow(400ms))
+    app.type_text("o")
+    wait(1500ms)
+    app.signal(signal)
+    _ = app.wait_for_exit(1m)
+    expect rescued(1) == example_with("Letters")
+  })
+}

@@ -58,7 +58,9 @@ pub fn find(cousin: Name) -> Found {
 
   var found = Found {}
   for file in folder.list_names() {
-    text = read_as_text(folder, file) catch _ {
+    text = read_as_text(folder, file) catch e {
+      // A search that a signal cuts short could miss a rival sheet.
+      if e.reason is :canceled { fail e }
       found.unreadable.push(file)
       continue
     }

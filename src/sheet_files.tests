@@ -62,3 +62,10 @@ test "only a cousin's own sheets are found, and whatever isn't text is named" {
     unreadable: ["folder", "latin-1", "link", "locked", "utf-16"],
   }
 }
+
+test "a search that's cut short fails, rather than miss a rival sheet" {
+  io.make_folders("returned-sheets")
+  for name in ["a", "b"] { io.save("returned-sheets/{name}", "Score sheet for Ada") }
+  Disk.read_at_yielding.answer_next(:canceled)
+  expect find("Ada") fails io.Error { reason: :canceled, .. }
+}
