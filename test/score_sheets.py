@@ -1,0 +1,84 @@
+#!/usr/bin/env python3
+"""Has the built program, $PROGRAM, send and read the sheets of 30 cousins and 2,000 keepsakes on a
+pseudo-terminal, among the sorts of file that only a real disk has."""
+import fcntl
+import json
+import os
+import pty
+import select
+import shutil
+import struct
+import subprocess
+import termios
+import time
+
+COUSINS = 30
+KEEPSAKES = 2000
+
+# The aim is a second. This leaves room for a slow machine that's running other tests.
+SECONDS_ALLOWED = 10
+
+
+def keepsake(row):
+    marks = [{"points": int(row // 100 == cousin % 20)} for cousin in range(COUSINS)]
+    return {"name": f"Photograph number {row}, Zoë's", "marks": marks}
+
+
+def saved_column(cousin):
+    with open("large.json") as file:
+        marks = [lot["keepsakes"][0]["marks"][cousin] for lot in json.load(file)["lots"]]
+    return [(mark["points"], mark.get("wants_copy")) for mark in marks]
+
+
+def press(keys, expected):
+    """Types the keys on a cleared screen, waits for the text, and says how long that took."""
+    start = time.monotonic()
+    os.write(keyboard, keys.encode() + b"\x0c")
+    screen = b""
+    while expected.encode() not in screen:
+        left = SECONDS_ALLOWED - (time.monotonic() - start)
+        assert select.select([keyboard], [], [], max(left, 0))[0], f"no {expected} in {screen}"
+        screen += os.read(keyboard, 65536)
+    print(f"{expected}: {time.monotonic() - start:.2f} s")
+
+
+cousins = [f"Cousin{number}" for number in range(COUSINS - 2)] + ["../" + "ë" * 300, "../" + "ë" * 301]
+lots = [{"keepsakes": [keepsake(row)], "holder": row % COUSINS} for row in range(KEEPSAKES)]
+with open("large.json", "w") as file:
+    json.dump({"cousins": cousins, "lots": lots}, file)
+
+keyboard, terminal = pty.openpty()
+fcntl.ioctl(terminal, termios.TIOCSWINSZ, struct.pack("4H", 24, 200, 0, 0))
+program = subprocess.Popen([os.environ["PROGRAM"], "large.json"], stdin=terminal, stdout=terminal)
+os.close(terminal)
+try:
+    while b"Family" not in os.read(keyboard, 65536):
+        pass
+
+    press("i", "returned-sheets.")
+    assert os.listdir() == ["large.json"]
+    press("o", "score-sheets/1.")
+    assert len(os.listdir("score-sheets/1")) == COUSINS
+
+    # None of these may hold the program up, or count as a second sheet.
+    shutil.copytree("score-sheets/1", "returned-sheets")
+    os.mkfifo("returned-sheets/pipe")
+    os.symlink("../score-sheets/1/1-Cousin0.txt", "returned-sheets/link")
+    with open("returned-sheets/film.mov", "wb") as file:
+        file.truncate(1 << 30)
+    press("i", "nothing.")
+
+    # A file's name needn't be UTF-8.
+    os.remove("returned-sheets/1-Cousin0.txt")
+    press("i", "film.mov;")
+    with open(b"returned-sheets/r\xe9ponse", "w", encoding="utf-8") as file:
+        file.write("Score sheet for Cousin0\n")
+        file.writelines(f"[1] {lot['keepsakes'][0]['name']}\n" for lot in lots)
+
+    press("i", "2000,")
+    assert saved_column(0) == [(1, None)] * 100 + [(0, True)] * 1900
+    press("u", "Undone.")
+    assert saved_column(0) == [(1, None)] * 100 + [(0, None)] * 1900
+finally:
+    program.kill()
+    program.wait()
