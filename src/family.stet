@@ -633,17 +633,18 @@ pub spec fn Family.differs_only_for(self, cousin: Size, before: Family) -> Bool 
 
 // Replaces all of one cousin's marks at once.
 pub fn Family.set_column(edit self, cousin: Size, marks: [Mark]) {
-  require cousin < @cousins.size
-  proved require marks.size == column_of(@lots, cousin).size
-  proved require marks.sum(mark => mark.points) == 100
+  require cousin < @cousins.size, marks.size == @column(cousin).size
+  require marks.sum(mark => Int(mark.points)) == budget
   claim column_of(@lots, cousin) == marks and total_points(@lots, cousin) == 100
   claim @differs_only_for(cousin, old self)
+  claim if marks == column_of(old @lots, cousin) { self == old self }
 
   var lots = List<Lot>(), row = 0
   for at, lot in @lots {
     invariant lots.size == at and row == column_of(@lots[..at], cousin).size
     invariant row <= marks.size and column_of(lots, cousin) == marks[..row]
     invariant every done in 0..at { differs_only_for(cousin, @lots[done], lots[done]) }
+    invariant if marks[..row] == column_of(@lots[..at], cousin) { lots == @lots[..at] }
     invariant every other in 0..@cousins.size {
       other == cousin or total_points(lots, other) == total_points(@lots[..at], other)
     }
@@ -659,6 +660,7 @@ pub fn Family.set_column(edit self, cousin: Size, marks: [Mark]) {
 fn Lot.with_marks(self, cousin: Size, marks: [Mark], count: Size) -> Lot {
   proved require is_complete(self, count) and cousin < count and marks.size == @keepsakes.size
   claim lot_marks(result, cousin) == marks and differs_only_for(cousin, self, result)
+  claim if marks == lot_marks(self, cousin) { result == self }
   claim every other in 0..count {
     other == cousin or lot_points(result, other) == lot_points(self, other)
   }

@@ -141,6 +141,10 @@ fn new_marks(written: [Mark?], before: [Mark]) -> List<Mark> {
     result.size == before.size and result.sum(mark => mark.points) == 100
   }
 
+  claim if succeeds {
+    result.map(mark => mark.points) == scaling.to_budget(written.map(each => number_in(each)))
+  }
+
   // A keepsake that's left out gets 0, and its copy is as it was.
   claim if succeeds {
     every row in 0..before.size {
