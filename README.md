@@ -47,7 +47,22 @@ be envy that breaks the promise.
 | `e` | Say who envies whom, and why |
 | `c` | Ask for a copy, or turn one down |
 | `l` | Show the lists. There, `w` writes or replaces packing-lists.txt in the current folder |
+| `o`, `i` | Write a score sheet for each cousin, or read this cousin's back |
 | `u`, `?`, `q` | Undo, show the keys, quit |
+
+## Score sheets
+Cousins who live apart can each fill in a private sheet. `o` writes them to score-sheets/1 in the
+current folder, or score-sheets/2 if that's taken, and so on. Each says how to fill it in.
+
+    Score sheet for Ada
+    [30] Wedding album, 1952
+    [ ] Farm photographs
+    [5 no copy] Christmas slides
+    [copy] School photographs
+
+Put what comes back into a folder returned-sheets, under any file names, and press `i` in each
+cousin's column. The sheet replaces that cousin's points, scaled to come to a hundred, and one `u`
+undoes that. NOTES.md has the exact rules.
 
 ## What's proved
 - Once there's a division, every lot goes to exactly one cousin, and nobody ever has more than a
@@ -73,13 +88,22 @@ be envy that breaks the promise.
   for a copy just when they asked for one, or gave it points and didn't turn it down, and never for
   their own original. Turning that into pages is only tested.
 - Every change, an undo included, marks the table as needing a save, and a save clears the mark only
-  if it succeeded for that table. Nothing else writes to the disk, apart from `w` and a rescue. That
-  a save is then started, that nothing else clears the mark, and what a save leaves in the file, are
-  only tested.
+  if it succeeded for that table. Nothing else writes to the disk, apart from `w`, `o` and a rescue.
+  That a save is then started, that nothing else clears the mark, and what a save leaves in the
+  file, are only tested.
 - Once the screen has closed, even by a failure, the save gets a last try, and if that fails, a
   rescue of the same table is tried. A rescue only makes folders and new files, so it replaces
   nothing. What it writes and where, and that a signal closes the screen, are only tested.
 - Every change can be undone, and an undo brings back exactly the table from before it.
+- A score sheet's text depends only on the keepsakes' names and ties, and on that cousin's own name,
+  points and choices. Sending only makes folders and new files, and looking for a sheet only reads.
+  That each text goes into the right cousin's file is only tested.
+- Reading a sheet changes only that cousin's points and choices, and leaves them with exactly a
+  hundred spent. A refused one changes nothing.
+- Given what's in each keepsake's brackets, the new points and choices are worked out correctly: the
+  scaling with its remainders and ties, 0 for what's left out, and a copy of what shrinks to 0. A
+  full hundred that comes back as it was sent changes nothing. Finding the file, reading its lines
+  and matching their names are only tested.
 
 These cover the calls that return. Indexes and arithmetic are checked at run time, and so is each
 name, for being one printable line.
@@ -99,6 +123,10 @@ name, for being one printable line.
   back from a terminal and opened.
 - **The rescue:** after `q`, Ctrl-C, each kind of signal that can be caught and a real terminal
   that's closed, with a second signal on the way, with three runs at once, and with a failing disk.
+- **Score sheets:** untidy ones on random tables against a plain model, each kind of refusal, and
+  what the screen says. Sheets with awkward and random names are sent and read straight back.
+  Sending is tried with a failing disk, a signal and three runs at once. With 30 cousins and 2,000
+  keepsakes, `o` and `i` each take under a tenth of a second on a fast disk.
 - **The search for a proposal:** that it ends, that it always gives the same answer, and that lots
   with no points go to whoever has the fewest. It takes about half a second for 30 cousins and 2,000
   keepsakes. It usually finds a division with no envy at all if there is one, but it can miss it.
@@ -110,7 +138,9 @@ name, for being one printable line.
 | proposal.stet | The search for a division, and why it keeps the promise |
 | serving.stet | Giving as many cousins as possible something that they want, and why that's the most |
 | family.stet | The table and every change to it |
-| packing.stet, wording.stet | The printed lists, and the sentences about envy |
+| packing.stet, wording.stet | The printed lists, and the sentences about envy and sheets |
+| sheet.stet, scaling.stet | Writing and reading a score sheet, and scaling its numbers to a hundred |
+| sheet_files.stet | The folders that sheets go out from and come back to |
 | app.stet, view.stet, grid.stet | The interface's state, its keys and its drawing |
 | table_file.stet, main.stet | Saving and rescuing, and the command line |
 | samples.tests | Random tables and a plain model of envy, for the tests |
