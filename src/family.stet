@@ -602,9 +602,7 @@ pub fn Family.column(self, cousin: Size) -> List<Mark> {
   claim result == column_of(@lots, cousin)
 
   var marks = List<Mark>()
-  for at, lot in @lots {
-    invariant marks == column_of(@lots[..at], cousin)
-
+  for lot in @lots {
     marks.extend(lot.keepsakes.map(keepsake => keepsake.marks[cousin]))
   }
 

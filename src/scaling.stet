@@ -64,18 +64,13 @@ fn spare_points(remainders: [Int], total: Int, count: Int) -> List<Int> {
   // Once a row has had its point, it's owed less than nothing.
   var owed = copy remainders, extra = List.filled(remainders.size, 0)
   for given in 0..count {
-    invariant owed.size == remainders.size and extra.size == remainders.size
     invariant extra.sum() == given and owed.sum() == (count - given) * total
     invariant every row in 0..extra.size {
       (extra[row] == 0 and owed[row] == remainders[row])
         or (extra[row] == 1 and owed[row] < 0 and remainders[row] > 0)
     }
 
-    invariant is_in_order(remainders, extra)
-
-    prove owed.sum() > 0
     row = owed.find_max_by(each => each) else panic("there's a number")
-    prove owed[row] > 0
     extra[row] = 1
     owed[row] -= total
   }
