@@ -14,7 +14,8 @@ const instructions = """
   #
   # If you give a number and the original goes to someone else, you get a copy.
   # To turn that down, write "no copy" in the brackets, after any number. To ask
-  # for a copy of anything else, write "copy".
+  # for a copy of anything else, write "copy". If either is there already and
+  # you've changed your mind, write the other, since deleting it isn't enough.
   #
   # Leave the first line and the names as they are, save this as plain text, and
   # send it back. Lines that begin with # are ignored.
