@@ -9,8 +9,11 @@ import ./main
 import ./table_file
 
 const down = "\x1b[B"
+const left = "\x1b[D"
+const home = "\x1b[H"
 const right = "\x1b[C"
 const delete = "\x1b[3~"
+const alt = "\x1b"
 const example: [u8] = embed "../example/family.json"
 
 // Types the keys, and returns the words on the screen, with a space between each.
@@ -64,7 +67,7 @@ test "Ben's sheet has his own points, and nothing that the others do shows in it
         "[ ] Oil portrait of Great-aunt Rose",
       ]
 
-    _ = press(app, "{delete}{right}{right}c\x1b[D{down.repeat(4)}g")
+    _ = press(app, "{delete}{right}{right}c{left}{down.repeat(4)}g")
     expect saved().lots[3].holder == 1
     expect press(app, "o").contains("score-sheets/2.")
     second = sent(2)
@@ -87,8 +90,8 @@ test "there are no sheets without both cousins and keepsakes" with scenarios {
   })
 }
 
-test "an o in a number, in a name or on a page writes no sheets" with scenarios {
-  keys = each("4o\r", "ao", "?o", "lo")
+test "an o in a number, in a name, on a page or with Alt writes no sheets" with scenarios {
+  keys = each("4o\r", "ao", "?o", "lo", "{alt}o")
   scenarios.run(main.main, autostart: false, () => {
     app = proposed_example()
     before = saved()
@@ -268,8 +271,8 @@ test "it says so if there's no cousin to read for, or the folder can't be read" 
   })
 }
 
-test "an i in a number, in a name or on a page reads no sheet" with scenarios {
-  keys = each("2i\r", "ai", "?i", "li")
+test "an i in a number, in a name, on a page or with Alt reads no sheet" with scenarios {
+  keys = each("2i\r", "ai", "?i", "li", "{alt}i")
   scenarios.run(main.main, autostart: false, () => {
     app = proposed_example()
     before = saved()
@@ -283,7 +286,7 @@ test "names that look like paths or like parts of a sheet go out and come back" 
   scenarios.run(main.main, autostart: false, () => {
     app = open_table()
     _ = press(app, "A../Zoë\rA/B\rA_B\r\ra[1] # copy\r# 2\rScore sheet for A/B\r\r")
-    for keys in ["100\x1b[D", "\x1b[H60\r40\x1b[D", "\x1b[H1\r2\r97c"] { _ = press(app, keys) }
+    for keys in ["100{left}", "{home}60\r40{left}", "{home}1\r2\r97c"] { _ = press(app, keys) }
     before = saved()
     expect [0, 1, 2].all(cousin => before.points_left(cousin) == 0)
 

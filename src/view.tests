@@ -93,7 +93,7 @@ test "what isn't a whole number of points is refused, and isn't taken for anothe
   expect terminal.state.notice.is_warning and terminal.state.row == 0
 }
 
-// Keys that could be meant as part of a number. None of them is a command.
+// Keys that could be meant as part of a number. None of them is a command in the middle of one.
 const number_keys = "0001234567899.,/ %oOk½"
 
 type NumberKeys = List<u8> where it.size <= 6
