@@ -41,7 +41,8 @@ const longest_name_bytes = 240
 // The column's number keeps apart two names that come out alike. It also stops a file from being
 // hidden by a leading dot, or taken for a device such as CON.
 fn file_name(cousin: Size, name: Str) -> Text {
-  "{cousin + 1}-{name.first_bytes(longest_name_bytes).split_in(forbidden_in_file_names).join("_")}.txt"
+  safe = name.first_bytes(longest_name_bytes).split_in(forbidden_in_file_names).join("_")
+  "{cousin + 1}-{safe}.txt"
 }
 
 pub data Returned { file: Text, text: Text }
