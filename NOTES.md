@@ -1,11 +1,7 @@
 # Notes
 
 ## Open questions about the spec
-- Should `o` and `i` work in the middle of a number, as the other commands do? They look like 0 and
-  1, and `4o` has always been refused and not entered as 4. That's kept, so a number needs Enter or
-  an arrow before either key.
-- Should a sheet that was saved as UTF-16, or in an old Windows encoding, be read? Today only UTF-8
-  counts as text, and any other file is named as one that couldn't be read.
+None.
 
 ## Rules that must always hold
 1. Once the keepsakes are divided, every lot goes to exactly one cousin.
@@ -26,6 +22,10 @@
 12. If a cousin has spent all hundred, sending their sheet and reading it straight back changes
     nothing, whatever the names.
 13. Sending sheets never replaces a file, and nothing is ever written to returned-sheets.
+14. Sorting loses nothing and repeats nothing. Every keepsake keeps its name, its points, its
+    choices about copies, its set and its holder.
+15. Straight after sorting, no lot stands above one with a higher total, and equal lots are in the
+    order that they had.
 
 ## Other rules
 - Nothing is proposed until everyone has spent all hundred points.
@@ -58,6 +58,16 @@
   names.
 - A key that's pressed with Alt is never a command, and never counts as Esc.
 - Undo goes back as far as the start of this run.
+- `m` sorts the lots by their total, which is every cousin's points on all of a lot's keepsakes. It
+  works before or after a division, and while cousins have points left.
+- The sorted order is the table's order from then on, in the file, the lists and the score sheets,
+  so a later `p` may propose differently. Rows never move by themselves as points change, and a new
+  keepsake goes at the end.
+- Sorting is one change, which one `u` undoes. Typed digits are entered first, as a change of their
+  own, and if they're refused nothing is sorted. The cursor goes to the top of its column, and a
+  half-made tie or swap is cancelled.
+- If the table is already in that order, or has no keepsakes, the screen says so, and there's
+  nothing to undo. The cursor stays where it is, and so does a half-made tie or swap.
 - If something else has changed the file, the program doesn't save over it. Whenever a save fails,
   the screen says so and names the folder rescued-tables, and the save is tried again.
 - If the save still fails at the end, the whole table is written to rescued-tables in the current
@@ -67,6 +77,8 @@
   file. The closing message names the rescue file, or says that none could be written. The exit code
   is then 1, unless a signal ended the run.
 - A signal that comes during the last save or the rescue takes effect once that's done.
+- `o` and `i` aren't commands in the middle of a number, so `4o` is refused and not entered as 4.
+- Only UTF-8 counts as text, so a sheet in UTF-16 or an old Windows encoding can't be read.
 - A sheet's file is named by the cousin's column and name, as in 2-Ben.txt. A character that some
   disks don't allow becomes `_`, and a very long name is cut short.
 - If sending fails partway, the sheets that were written stay, and the next `o` takes a new folder.
