@@ -64,6 +64,12 @@ Put what comes back into a folder returned-sheets, under any file names, and pre
 cousin's column. The sheet replaces that cousin's points, scaled to come to a hundred, and one `u`
 undoes that. NOTES.md has the exact rules.
 
+There are two limits:
+- `o` and `i` aren't commands in the middle of a number, since they look like 0 and 1. Press Enter
+  or an arrow first.
+- Only UTF-8 counts as text. A sheet that was saved as UTF-16, or in an old Windows encoding, has to
+  be saved again as UTF-8.
+
 ## What's proved
 - Once there's a division, every lot goes to exactly one cousin, and nobody ever has more than a
   hundred points spent. A saved file is checked for both as it's read.
