@@ -40,8 +40,8 @@ pub type Family { pub readonly cousins: List<Name> = [], pub readonly lots: List
 
   claim every method except [add_cousin, rename_cousin, remove_cousin] { @cousins == old @cousins }
 
-  // Only these move keepsakes into or out of lots, and each says just which.
-  claim every method except [add_keepsake, remove_keepsake, tie, untie] {
+  // Only these move lots, or move keepsakes into or out of them, and each says just which.
+  claim every method except [add_keepsake, remove_keepsake, tie, untie, sort_by_total] {
     @lots.size == old @lots.size and every lot in 0..@lots.size {
       @lots[lot].keepsakes.size == (old @lots)[lot].keepsakes.size
     }
@@ -450,6 +450,19 @@ pub fn Family.untie(edit self, place: Place) {
 
   keepsake = @lots[place.lot].keepsakes.remove(place.at)
   @lots.insert(place.lot + 1, Lot { keepsakes: [keepsake], holder: @lots[place.lot].holder })
+}
+
+// Every cousin's points on all of its keepsakes.
+fn Lot.total(self) -> Int {
+  @keepsakes.sum(keepsake => keepsake.marks.sum(mark => Int(mark.points)))
+}
+
+// Puts the most wanted lots first.
+pub fn Family.sort_by_total(edit self) {
+  // Each lot moves whole, with its keepsakes and its holder, and none is lost or repeated.
+  claim is_permutation(@lots, old @lots)
+
+  @lots.sort_by_int(lot => -lot.total())
 }
 
 pub fn Family.is_divided(self) -> Bool {

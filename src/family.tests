@@ -1,3 +1,5 @@
+import ./samples { drawn_family }
+
 const album = Place { lot: 0, at: 0 }
 const portrait = Place { lot: 1, at: 0 }
 const photo = Place { lot: 2, at: 0 }
@@ -185,4 +187,59 @@ test "a whole column is replaced at once, though a cell at a time would go over 
 
   family.set_column(1, before.column(1))
   expect family == before
+}
+
+test "a set is sorted by all of its points, and its keepsakes stay in their order" {
+  var family = new_family()
+  family.set_points(album, 0, 50)
+  family.set_points(portrait, 1, 11)
+  family.set_points(photo, 2, 40)
+  _ = family.tie(1, 2)
+  family.sort_by_total()
+  expect lot_names(family) == ["Portrait+Photo", "Album"]
+}
+
+test "a table with no cousins, or no keepsakes, is already sorted" {
+  var family = Family.new()
+  for name in each(List<Name>(), ["Portrait", "Album"]) { family.add_keepsake(name) }
+  before = copy family
+  family.sort_by_total()
+  expect family == before
+}
+
+// A plain model, from the ticket's words: for each total from the highest down, the lots that have
+// it, in the order that they had.
+fn most_wanted_first(family: Family) -> List<Lot> {
+  var totals = List.filled(family.lots.size, 0), lots = List<Lot>()
+  for place in family.places() {
+    for mark in family.keepsake(place).marks { totals[place.lot] += mark.points }
+  }
+
+  for total in reverse 0..=100 * family.cousins.size {
+    for at, lot in family.lots {
+      if totals[at] == total { lots.push(lot) }
+    }
+  }
+
+  lots
+}
+
+type CousinCount = Int where 1 <= it <= 6
+type LotCount = Int where 1 <= it <= 80
+
+test "any table is sorted as a plain model is, and every share is worth what it was" (
+  seed: Int,
+  cousins: CousinCount,
+  lots: LotCount,
+) {
+  before = drawn_family(seed, cousins, lots)
+  var family = copy before
+  family.sort_by_total()
+  expect family.lots == most_wanted_first(before) and family.cousins == before.cousins
+  expect family.opinions().map(row => row.map(opinion => opinion.theirs))
+    == before.opinions().map(row => row.map(opinion => opinion.theirs))
+
+  sorted = copy family
+  family.sort_by_total()
+  expect family == sorted
 }
