@@ -42,6 +42,7 @@ be envy that breaks the promise.
 | `a`, `r`, `x` | Add, rename or remove keepsakes |
 | `0`-`9`, `+`, `-`, Delete | Change the points in a cell |
 | `t`, `T` | Tie two lots, by pressing `t` on each, or take a keepsake out of its set |
+| `m` | Put the most wanted first: sort the lots by everyone's points together, highest first |
 | `p` | Propose a division |
 | `s`, `g` | Swap two lots, by pressing `s` on each, or give this lot to this cousin |
 | `e` | Say who envies whom, and why |

@@ -244,6 +244,18 @@ pub fn App.untie(edit self) {
   @tell("{name} is now a lot of its own.")
 }
 
+pub fn App.sort_by_total(edit self) {
+  if @family.lots.is_empty() { return @warn("There's nothing to sort.") }
+  before = @revision
+  _ = @change((edit family) => family.sort_by_total())
+  if @revision == before {
+    return @tell("The table is already in that order, most wanted first.")
+  }
+
+  @row = 0
+  @tell("The most wanted are now first. Press u to undo that.")
+}
+
 pub fn App.propose(edit self) {
   before = copy @family
   if not @change((edit family) => family.divide()) { return }

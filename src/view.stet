@@ -19,6 +19,7 @@ table Command     | key: Char | help: Str {
   take_point      | '-'       | "take a point off"
   tie             | 't'       | "tie two lots into a set: press it on each"
   untie           | 'T'       | "take this keepsake out of its set"
+  sort            | 'm'       | "put the most wanted lots first"
   propose         | 'p'       | "propose a division"
   swap            | 's'       | "swap two lots: press it on each"
   give            | 'g'       | "give this lot to this cousin"
@@ -135,6 +136,7 @@ fn perform(edit state: App, command: Command) {
     :take_point => state.nudge_points(-1)
     :tie => state.tie()
     :untie => state.untie()
+    :sort => state.sort_by_total()
     :propose => state.propose()
     :swap => state.swap()
     :give => state.give()
