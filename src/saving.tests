@@ -92,6 +92,14 @@ test "every kind of change reaches the file at once, and so does undoing it" wit
     change(app, edit history, "T", (edit family) => family.untie(Place { lot: 0, at: 1 }))
     change(app, edit history, "x", (edit family) => family.remove_keepsake(Place { lot: 1, at: 0 }))
     change(app, edit history, "X", (edit family) => family.remove_cousin(1))
+    change(app, edit history, "aAtlas\r\r", (edit family) => family.add_keepsake("Atlas"))
+    change(
+      app,
+      edit history,
+      "+",
+      (edit family) => family.set_points(Place { lot: 1, at: 0 }, 0, 1),
+    )
+    change(app, edit history, "m", (edit family) => family.sort_by_total())
 
     for earlier in reverse history[..history.size - 1] { expect_saved(app, "u", earlier) }
   })

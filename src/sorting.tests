@@ -1,0 +1,117 @@
+// These tests sort the table in whole copies of the program, on a simulated machine.
+import system { FakeDisk }
+import extra/tui
+import server/scenarios { HostProcess, read_file, start_command, wait, write_file }
+import ./family { Family }
+import ./main
+import ./table_file
+
+const right = "\x1b[C"
+const end = "\x1b[F"
+const escape = "\x1b"
+const example: [u8] = embed "../example/family.json"
+
+const small_table = `
+  {"cousins": ["Ada", "Ben"], "lots": [
+    {"keepsakes": [{"name": "Letters", "marks": [{"points": 10}, {"points": 0}]}]},
+    {"keepsakes": [
+      {"name": "Volume 1", "marks": [{"points": 20}, {"points": 10}]},
+      {"name": "Volume 2", "marks": [{"points": 5}, {"points": 30}]}]},
+    {"keepsakes": [{"name": "Portrait", "marks": [{"points": 50}, {"points": 10}]}]},
+    {"keepsakes": [{"name": "Slides", "marks": [{"points": 0}, {"points": 0}]}]},
+    {"keepsakes": [{"name": "Tintype", "marks": [{"points": 15}, {"points": 50}]}]}]}
+  `
+
+// Types the keys, and returns the words on the screen, with a space between each.
+fn press(app: HostProcess, keys: Str) -> Text {
+  app.type_text(keys)
+  wait(1s)
+  var pane = tui.Pane.new(80, 24, 0)
+  _ = pane.push(app.terminal_output().bytes)
+  pane.frame(0).text().words().list().join(" ")
+}
+
+fn open_table(contents: [u8]) -> HostProcess {
+  write_file("family.json", contents)
+  reopen_table()
+}
+
+fn reopen_table() -> HostProcess {
+  app = start_command("family.json", has_terminal: true)
+  expect press(app, "").contains("Family Albums")
+  app
+}
+
+fn contents(path: Str) -> Text { read_file(path) else panic("there's no {path}") }
+
+fn saved() -> Family {
+  text = contents("family.json")
+  with Fs, Disk, FileInfo, FileControl = FakeDisk.new() {
+    Fs.files["copy.json"] = text.into_bytes()
+    table_file.open("copy.json").1
+  }
+}
+
+// Returns the part of the screen that says what each share is worth.
+fn shares(screen: Str) -> Text {
+  rest = screen.cut_text("Each share's worth").1 else panic("no shares in {screen}")
+  rest.cut_text("Promise").0
+}
+
+test "in the example, m moves just two rows, and one u puts them back" with scenarios {
+  scenarios.run(main.main, autostart: false, () => {
+    app = open_table(example)
+    before = press(app, "p{end}{right}{right}")
+    proposed = saved()
+    var lots = copy proposed.lots
+    expect lots[6].keepsakes[0].name == "School photographs"
+    lots.swap(6, 7)
+
+    after = press(app, "m")
+    expect after.contains("The most wanted are now first.") and shares(after) == shares(before)
+    expect saved().lots == lots
+    expect press(app, escape)
+      .contains("Wedding album, 1952 goes to Ada. Cleo values its set at 50.")
+
+    expect press(app, "m").contains("already in that order") and saved().lots == lots
+    expect press(app, "u").contains("Undone.") and saved() == proposed and proposed.is_divided()
+  })
+}
+
+test "the sorted order is still there when the file is opened again" with scenarios {
+  scenarios.run(main.main, autostart: false, () => {
+    app = open_table(small_table)
+    app.type_text("mq")
+    expect app.wait_for_exit(10s) == 0 and not saved().is_divided()
+    expect press(reopen_table(), "").contains(
+      "┌ Volume 1 20 10 └ Volume 2 5 30 Tintype 15 50 Portrait 50 10 Letters 10 · Slides · ·"
+    )
+  })
+}
+
+test "new sheets have the sorted order, and one from before still reads true" with scenarios {
+  scenarios.run(main.main, autostart: false, () => {
+    app = open_table(small_table)
+    expect press(app, "omo").contains("score-sheets/2.")
+    expect contents("score-sheets/2/1-Ada.txt").lines().filter(line => line.starts_with("[")) == [
+      "[20] Volume 1",
+      "[5] Volume 2",
+      "[15] Tintype",
+      "[50] Portrait",
+      "[10] Letters",
+      "[ ] Slides",
+    ]
+
+    sorted = saved()
+    write_file("returned-sheets/ada.txt", contents("score-sheets/1/1-Ada.txt"))
+    expect press(app, "i").contains("which changes nothing") and saved() == sorted
+  })
+}
+
+test "m doesn't sort from a name or a page, or with Alt" with scenarios {
+  keys = each("am", "?m", "{escape}m")
+  scenarios.run(main.main, autostart: false, () => {
+    _ = press(open_table(small_table), keys)
+    expect contents("family.json") == small_table
+  })
+}
