@@ -2,7 +2,9 @@
 // screen or the disk.
 import unicode
 import ./envy { Opinion }
-import ./family { Family, Name, Place, Refusal, total_points }
+import ./family {
+  Family, Name, Place, Refusal, is_most_wanted_first, keeps_equal_lots_in_order, total_points,
+}
 import ./packing
 import ./sheet
 import ./wording { Remark }
@@ -245,6 +247,17 @@ pub fn App.untie(edit self) {
 }
 
 pub fn App.sort_by_total(edit self) {
+  claim is_permutation(@family.lots, old @family.lots) and @family.cousins == old @family.cousins
+  claim is_most_wanted_first(@family.lots)
+  claim keeps_equal_lots_in_order(old @family.lots, @family.lots)
+
+  // A pick names its lot by position, so one that outlasted a sort would act on the wrong lot.
+  claim if is_most_wanted_first(old @family.lots) {
+    @family == old @family
+  } else {
+    @pick is none and @row == 0
+  }
+
   if @family.lots.is_empty() { return @warn("There's nothing to sort.") }
   before = @revision
   _ = @change((edit family) => family.sort_by_total())

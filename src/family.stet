@@ -452,17 +452,45 @@ pub fn Family.untie(edit self, place: Place) {
   @lots.insert(place.lot + 1, Lot { keepsakes: [keepsake], holder: @lots[place.lot].holder })
 }
 
-// Every cousin's points on all of its keepsakes.
-fn Lot.total(self) -> Int {
-  @keepsakes.sum(keepsake => keepsake.marks.sum(mark => Int(mark.points)))
+// A lot's total is every cousin's points on all of its keepsakes.
+pub spec fn lot_total(lot: Lot) -> Int {
+  lot.keepsakes.sum(keepsake => keepsake.marks.sum(mark => mark.points))
 }
 
-// Puts the most wanted lots first.
+// No lot stands above one with a higher total.
+pub spec fn is_most_wanted_first(lots: [Lot]) -> Bool {
+  every below in 0..lots.size {
+    every above in 0..below { lot_total(lots[above]) >= lot_total(lots[below]) }
+  }
+}
+
+// Lots with equal totals are in the order that they had.
+pub spec fn keeps_equal_lots_in_order(before: [Lot], after: [Lot]) -> Bool {
+  keeps_ties(after, before, (first, second) => lot_total(first) > lot_total(second))
+}
+
+// An i128 holds the total of a lot of any size, which the proof of the sort needs.
+fn Lot.total(self) -> i128 {
+  claim result == lot_total(self)
+
+  @keepsakes.sum(keepsake => i128(keepsake.marks.sum(mark => Int(mark.points))))
+}
+
 pub fn Family.sort_by_total(edit self) {
   // Each lot moves whole, with its keepsakes and its holder, and none is lost or repeated.
   claim is_permutation(@lots, old @lots)
+  claim is_most_wanted_first(@lots) and keeps_equal_lots_in_order(old @lots, @lots)
+  claim if is_most_wanted_first(old @lots) { self == old self }
 
-  @lots.sort_by_int(lot => -lot.total())
+  // Nobody gains or loses by it: each share is worth what it was, to every cousin.
+  claim every judge in 0..@cousins.size {
+    every holder in 0..@cousins.size {
+      @lots.sum(lot => if lot.holder == holder { lot_points(lot, judge) } else { 0 })
+        == (old @lots).sum(lot => if lot.holder == holder { lot_points(lot, judge) } else { 0 })
+    }
+  }
+
+  @lots.sort_by(lot => -lot.total())
 }
 
 pub fn Family.is_divided(self) -> Bool {
