@@ -51,6 +51,10 @@ be envy that breaks the promise.
 | `o`, `i` | Write a score sheet for each cousin, or read this cousin's back |
 | `u`, `?`, `q` | Undo, show the keys, quit |
 
+`m` brings the lots that you most need to talk about to the top. A set moves as one, and lots with
+equal totals stay in their order. The new order is saved, and the lists and score sheets follow it.
+Rows don't move by themselves as points change, so press `m` again when you want them to.
+
 ## Score sheets
 Cousins who live apart can each fill in a private sheet. `o` writes them to score-sheets/1 in the
 current folder, or score-sheets/2 if that's taken, and so on. Each says how to fill it in.
@@ -81,6 +85,11 @@ There are two limits:
 - A number of points is refused just when it would take the cousin over a hundred, and a printable
   name just when it's taken. Reading the number from the keys, and which spellings count as one
   name, are only tested.
+- Sorting loses nothing and repeats nothing. Every keepsake keeps its name, points, choices of copy,
+  set and holder, and each share is worth what it was to every cousin.
+- Straight after sorting, no lot stands above one with a higher total, and equal lots are in the
+  order that they had. A table that's already in order is left as it is, with nothing to undo.
+  Otherwise the cursor goes to the top row, and a half-made tie or swap is cancelled.
 - Every proposal keeps the promise, and never hands a lot to a cousin who gave it no points while
   another wants it. A proposal is refused only if there are no cousins, or someone has points left.
 - No division at all gives more cousins a lot that they gave points to than the proposal does.
@@ -134,6 +143,9 @@ name, for being one printable line.
   what the screen says. Sheets with awkward and random names are sent and read straight back.
   Sending is tried with a failing disk, a signal and three runs at once. With 30 cousins and 2,000
   keepsakes, `o` and `i` each take under a tenth of a second on a fast disk.
+- **Sorting:** what the screen says, that typed digits are entered first, that the cursor keeps its
+  column, and that the file, the lists and new score sheets have the new order. With 30 cousins and
+  2,000 keepsakes, `m` takes under a tenth of a second on a fast disk.
 - **The search for a proposal:** that it ends, that it always gives the same answer, and that lots
   with no points go to whoever has the fewest. It takes about half a second for 30 cousins and 2,000
   keepsakes. It usually finds a division with no envy at all if there is one, but it can miss it.
