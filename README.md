@@ -76,53 +76,65 @@ There are two limits:
   be saved again as UTF-8.
 
 ## What's proved
-- Once there's a division, every lot goes to exactly one cousin, and nobody ever has more than a
-  hundred points spent. A saved file is checked for both as it's read.
+The proofs are about what the program works out. **What a key does and to which cell, and the
+figures, names and warnings that reach the screen or the paper, are only tested.** The proofs also
+don't rule out a crash or a hang. Indexes, arithmetic and that each name is one printable line are
+checked as the program runs.
+
+**The table**
+- Once there's a division, every lot goes to exactly one cousin. Nobody ever has more than a hundred
+  points spent. A saved file is checked for both as it's read.
 - Proposing, swapping and giving move only whole lots, so they never separate a tied set.
-- Each change to the table leaves the other sets, holders, points, names and choices of copy as they
-  were, except that removing a cousin who holds a lot sets the division aside. One that's refused
-  changes nothing. Which change a key makes, and to which cell, is only tested.
-- A number of points is refused just when it would take the cousin over a hundred, and a printable
-  name just when it's taken. Reading the number from the keys, and which spellings count as one
-  name, are only tested.
+- A change leaves the rest of the table as it was, except that removing a cousin who holds a lot
+  sets the division aside. A change that's refused changes nothing.
+- Points are refused just when they'd take the cousin over a hundred, and a printable name just when
+  it's taken. Reading the number from the keys, and which spellings count as one name, are only
+  tested.
+- Until you quit, every change can be undone, which brings back exactly the table from before it.
+
+**Sorting**
 - Sorting loses nothing and repeats nothing. Every keepsake keeps its name, points, choices of copy,
   set and holder, and each share is worth what it was to every cousin.
 - Straight after sorting, no lot stands above one with a higher total, and equal lots are in the
-  order that they had. A table that's already in order is left as it is, with nothing to undo.
-  Otherwise the cursor goes to the top row, and a half-made tie or swap is cancelled.
+  order that they had.
+- A table that's already in order is left as it is, with nothing to undo. Otherwise the cursor goes
+  to the top row, and a half-made tie or swap is cancelled.
+
+**The proposal and envy**
 - Every proposal keeps the promise, and never hands a lot to a cousin who gave it no points while
   another wants it. A proposal is refused only if there are no cousins, or someone has points left.
-- No division at all gives more cousins a lot that they gave points to than the proposal does.
-- For the table as it now is, these are worked out correctly: what each share is worth to each
-  cousin, whether they envy it, whether that breaks the promise, and which of its lots they value
-  most. Drawing them is only tested.
-- The list of breaches, which the warning on the screen and the printed one both come from, has
-  every pair of cousins between whom the promise is broken, and no other. There's one more sheet to
-  print just when the promise is broken or someone has points left. What that sheet says, of either,
-  is only tested.
-- Each lot is picked for its holder's packing list once, and for nobody else's. A cousin is picked
-  for a copy just when they asked for one, or gave it points and didn't turn it down, and never for
-  their own original. Turning that into pages is only tested.
-- Every change, an undo included, marks the table as needing a save, and a save clears the mark only
-  if it succeeded for that table. Nothing else writes to the disk, apart from `w`, `o` and a rescue.
-  That a save is then started, that nothing else clears the mark, and what a save leaves in the
-  file, are only tested.
-- Once the screen has closed, even by a failure, the save gets a last try, and if that fails, a
-  rescue of the same table is tried. A rescue only makes folders and new files, so it replaces
-  nothing. What it writes and where, and that a signal closes the screen, are only tested.
-- Every change can be undone, and an undo brings back exactly the table from before it.
-- A score sheet's text depends only on the keepsakes' names and ties, and on that cousin's own name,
-  points and choices. Sending only makes folders and new files, and looking for a sheet only reads.
-  That each text goes into the right cousin's file is only tested.
-- Reading a sheet changes only that cousin's points and choices, and leaves them with exactly a
-  hundred spent. A refused one changes nothing.
-- Given what's in each keepsake's brackets, the new points and choices are worked out correctly: the
-  scaling with its remainders and ties, 0 for what's left out, and a copy of what shrinks to 0. A
-  full hundred that comes back as it was sent changes nothing. Finding the file, reading its lines
-  and matching their names are only tested.
+- As many cousins as possible get a lot that they gave points to.
+- After every change, these are worked out correctly: what each share is worth to each cousin,
+  whether they envy it, whether that breaks the promise, and which of its lots they value most.
+- Every pair of cousins between whom the promise is broken is found, and no other pair.
 
-These cover the calls that return. Indexes and arithmetic are checked at run time, and so is each
-name, for being one printable line.
+**The lists**
+- Each lot is picked for its holder's packing list once, and for nobody else's.
+- A cousin is picked for a copy just when they asked for one, or gave it points and didn't turn it
+  down. Nobody is picked for a copy of their own original.
+- The lists get an extra page, for the warning, just when the promise is broken or someone has
+  points left.
+
+**Saving**
+- Every change, even an undo, marks the table as needing a save. A save clears that mark only if it
+  succeeded for that table. That the save is started, that nothing else clears the mark, and what
+  ends up in the file, are only tested.
+- Once the screen has closed, even because the terminal failed, the save gets a last try. If that
+  fails, a rescue is tried, which never replaces a file. What it writes and where, and that a signal
+  closes the screen, are only tested.
+- Only a save, a rescue, `w` and `o` write to the disk, and `o` never replaces a file.
+
+**Score sheets**
+- A sheet shows only the keepsakes' names, ties and order, and that cousin's own name, points and
+  choices. That it goes into the right cousin's file is only tested. **The order isn't private:**
+  after `m`, it shows which lots the others wanted most, so send the sheets before you sort.
+- Reading a sheet changes only that cousin's points and choices, and leaves them with exactly a
+  hundred spent. A sheet that's refused changes nothing.
+- A sheet's numbers are scaled to a hundred by the rules in NOTES.md. What's left out gets 0, and
+  what shrinks to 0 gets a copy unless that was turned down. Only this working is proved. Finding
+  the file, reading its lines and putting the results in the right rows are only tested.
+- If a cousin has spent all hundred, the same points and choices come out of that working unchanged.
+  That a real sheet can be sent and read straight back with no change is only tested.
 
 ## What's only tested
 - **The screen,** by examples and on random tables: each figure against the names beside and above
