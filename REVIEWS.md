@@ -55,3 +55,56 @@ All of it was on the built program, in a terminal.
 - The table's file cut short or replaced during a run, or reached through a link, and
   packing-lists.txt as a link to it.
 - Screens down to 40 by 12 and 80 by 10, Ctrl-Z in the middle of a number, and pasted names.
+
+## 2027-01-09, at e77f59f
+A second look, at what the review above didn't try. One new bug. The code hasn't changed since that
+review, so its findings stand.
+
+### Bugs
+**1. Unsaved changes are lost if the window is closed while the program is busy proposing.** It
+takes a large table, a save that has failed, and `p` held down or pressed several times.
+- Input: 30 cousins and 2,000 keepsakes, where everyone gives 1 point to each of the first hundred.
+  Open it, have something else add a blank line to the file, and add the keepsake Letters. The
+  screen says "If you leave now, the table is rescued". Hold `p` for two seconds (60 presses), wait
+  a second, and close the window.
+- Right answer: rescued-tables/1.json has Letters, by rule 7 in NOTES.md. README.md excuses only an
+  outright kill, or a disk or terminal that has hung, and there was none of those.
+- What it did: it ended five seconds later with no rescue file, and Letters was nowhere. That
+  happened every time, on three different tables. With SIGTERM it was the same, and the table
+  wasn't printed either. After just one `p`, each of those tables was rescued.
+- Six presses were enough on a table whose proposal takes a second. One was enough with 100 cousins
+  and 2,000 keepsakes, where a proposal took 18 s.
+
+### For the owner to decide
+I saw each of these. No rule clearly forbids them, but they could hurt someone.
+- **A second window prints an old division with no warning.** Press `p` on the example, and open
+  the same file in another window. There, give Ada the navy album, write the lists and quit. `l` and
+  `w` in the first window then replace packing-lists.txt with lists that send the album to Ben.
+- **Quitting doesn't notice that the file has lost our work.** Add Letters, which is saved. Have
+  something else put an older copy back, empty the file or delete it, and then press `q`. There's no
+  warning and no rescue, and the exit code is 0, though the screen had the only good table.
+- **Pressing `c` twice doesn't put a cell back as it was.** On an empty cell, it ends by turning the
+  copy down. If Ada later gives that keepsake 40 points and Ben gets it, she's sent no copy. Before
+  the division, her cell looks like any other.
+- **A corrected sheet keeps a copy that nobody asked for.** Read a sheet with 100, 100 and 1, so
+  that the 1 shrinks to 0, and then one with those last brackets empty. The copy is still wanted.
+- **Some keys are skipped in a number.** On a terminal whose Backspace sends Ctrl-H, it works in a
+  name but not in a cell, so 1, Backspace, 5 enters 15. So does 1, Shift-Tab, 5.
+- **A sheet that's saved as rich text isn't mentioned.** With only Ada.rtf in returned-sheets, `i`
+  says that there's no sheet for Ada, and doesn't name the file.
+- **Larger families get needless envy more often** than the three cousins above. Of the random
+  tables that had a division with no envy, the proposal missed it in 45 of 132 with 6 cousins and 9
+  keepsakes, and in 46 of 104 with 8 and 12.
+
+### What I tried
+All of it was on the built program, and it went right except as above.
+- Ctrl-Z with changes unsaved, and then `fg`, `bg`, `kill`, `exit` or a closed window. A closed
+  window with SIGHUP ignored, and with hundreds of other keys still waiting.
+- About 600 proposals for 30 cousins and 2,000 keepsakes, made to be slow, of which the worst took
+  1.3 s. Families of up to 100. About 1,300 small tables against a full search for no envy.
+- Hand-edited files with repeated, unknown or ill-typed fields, odd paths and a missing folder, a
+  table on a pipe, `--print` into itself or onto a full disk, and a run with no terminal.
+- Sheets sent and read straight back for 2,688 keepsakes and 29 cousins with odd names, many of
+  which begin or end with a space, a combining accent or an invisible character. Thousands of odd
+  first lines, and another family's sheet.
+- Screens from 0 by 0 to 1,000 by 500, and names that are very long, Chinese, Arabic or emoji.
