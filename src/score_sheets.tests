@@ -8,6 +8,7 @@ import ./family { Family, gets_copy }
 import ./main
 import ./table_file
 
+const up = "\x1b[A"
 const down = "\x1b[B"
 const left = "\x1b[D"
 const home = "\x1b[H"
@@ -78,6 +79,37 @@ test "Ben's sheet has his own points, and nothing that the others do shows in it
     write_file("returned-sheets/2-Ben.txt", second[1])
     expect press(app, "i").contains("Read Ben's sheet from 2-Ben.txt, which changes nothing.")
     expect contents("family.json") == before
+  })
+}
+
+test "sheets are alphabetical, with each set where its first keepsake belongs" with scenarios {
+  scenarios.run(main.main, autostart: false, () => {
+    write_file("family.json", example)
+    app = open_table()
+    _ = press(app, "adiary\r\r{home}{down.repeat(6)}t{up}to")
+    before = saved()
+    for cousin, sheet in sent(1) {
+      lines = sheet.lines().filter(line => line.starts_with("["))
+      expect lines.map(line => line.cut_text("] ").1 else "") == [
+        "Christmas slides",
+        "diary",
+        "Farm photographs",
+        "Grandpa's navy album",
+        "Oil portrait of Great-aunt Rose",
+        "School photographs",
+        "Tintype of the twins",
+        "Seaside album, 1961",
+        "Unknown man with a bicycle",
+        "Wedding album, 1952",
+        "Wedding portrait",
+      ]
+
+      write_file("returned-sheets/{cousin}", sheet)
+      expect press(app, "i")
+        .contains("{before.cousins[cousin]}'s sheet from {cousin}, which changes")
+      expect saved() == before
+      _ = press(app, right)
+    }
   })
 }
 

@@ -6,7 +6,9 @@ import ./family { Family }
 import ./main
 import ./table_file
 
+const left = "\x1b[D"
 const right = "\x1b[C"
+const home = "\x1b[H"
 const end = "\x1b[F"
 const escape = "\x1b"
 const example: [u8] = embed "../example/family.json"
@@ -105,6 +107,39 @@ test "new sheets have the sorted order, and one from before still reads true" wi
     sorted = saved()
     write_file("returned-sheets/ada.txt", contents("score-sheets/1/1-Ada.txt"))
     expect press(app, "i").contains("which changes nothing") and saved() == sorted
+  })
+}
+
+// Ada has given these points to Letters, Slides, Portrait and Tintype, and Ben hasn't scored yet.
+fn scored_by_ada(points: [Int]) -> HostProcess {
+  app = open_table(`{"cousins": [], "lots": []}`)
+  _ = press(app, "AAda\rBen\r\raLetters\rSlides\rPortrait\rTintype\r\r{home}{left}")
+  for given in points { _ = press(app, "{given}\r") }
+  app
+}
+
+test "Ben's sheet is in the same order, whatever Ada wants and however it's sorted" with scenarios {
+  scenarios.run(main.main, autostart: false, () => {
+    app = scored_by_ada([10, 0, 60, 30])
+    expect press(app, "omo").contains("Portrait 60 · Tintype 30 · Letters 10 · Slides · ·")
+    sheet = contents("score-sheets/2/2-Ben.txt")
+    expect sheet.lines().filter(line => line.starts_with("["))
+      == ["[ ] Letters", "[ ] Portrait", "[ ] Slides", "[ ] Tintype"]
+
+    // The third comes from a file that's already sorted.
+    _ = press(reopen_table(), "o")
+    _ = press(scored_by_ada([60, 30, 0, 10]), "mo")
+    for folder in 1..=4 { expect contents("score-sheets/{folder}/2-Ben.txt") == sheet }
+  })
+}
+
+test "Ben's spare point goes to the first on his sheet, and not to Ada's favorite" with scenarios {
+  keys = each("", "m")
+  scenarios.run(main.main, autostart: false, () => {
+    app = scored_by_ada([10, 0, 60, 30])
+    write_file("returned-sheets/ben", "Score sheet for Ben\n[1] Tintype\n[1] Portrait\n[1] Letters")
+    screen = press(app, "{keys}{right}i")
+    for row in ["Letters 10 34", "Portrait 60 33", "Tintype 30 33"] { expect screen.contains(row) }
   })
 }
 
