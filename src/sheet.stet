@@ -39,6 +39,15 @@ pub proof fn is_private(first: Family, second: Family, cousin: Size) {
   claim text_for(first, cousin) == text_for(second, cousin)
 }
 
+// Nor does the table's order show, which sorting takes from everyone's points. A table refuses two
+// keepsakes with one name, so any of them meets the last condition.
+pub proof fn hides_the_order(first: Family, second: Family, cousin: Size) {
+  require cousin < first.cousins.size, first.cousins == second.cousins
+  require is_permutation(first.lots, second.lots)
+  require first.lots.all_distinct(lot => unicode.name_key(lot.keepsakes[0].name))
+  claim text_for(first, cousin) == text_for(second, cousin)
+}
+
 pub spec fn looks_alike(first: Lot, second: Lot, cousin: Size) -> Bool {
   first.keepsakes.size == second.keepsakes.size and every at in 0..first.keepsakes.size {
     first.keepsakes[at].name == second.keepsakes[at].name

@@ -52,6 +52,29 @@ test "a sheet is the same as if its cousin were alone, with nothing divided" (
   }
 }
 
+test "however the table is ordered, a cousin's reply leads to the same next sheet" (
+  seed: Int,
+  cousins: CousinCount,
+  lots: LotCount,
+) {
+  var family = drawn_family(seed, cousins, lots)
+  var rng = random.new(seed)
+  var shuffled = copy family.lots
+  rng.shuffle(edit shuffled)
+  var reordered = Family.restore(family.cousins, shuffled)
+  cousin = rng.below(cousins)
+
+  // Small numbers make for many ties.
+  var reply = "Score sheet for C{cousin}\n"
+  for place in family.places() {
+    reply.add("[{1 + rng.below(2)}] {family.keepsake(place).name}\n")
+  }
+
+  family.set_column(cousin, interpret(family, cousin, reply).marks)
+  reordered.set_column(cousin, interpret(reordered, cousin, reply).marks)
+  expect text_for(reordered, cousin) == text_for(family, cousin)
+}
+
 test "whatever is written in brackets reads back the same" {
   mark = Mark { points: Points(each(0..=100)), wants_copy: each(none, true, false) }
   expect from_brackets(unicode.trim(in_brackets(mark))) == mark
