@@ -15,8 +15,8 @@ None.
    written.
 8. A file that the program can't read is never overwritten, and a rescue never replaces any file.
 9. No division gives more cousins a lot that they gave points to than the proposal does.
-10. A cousin's score sheet gives away nothing of anyone else's points or choices, or of who holds
-    what.
+10. Nothing on a cousin's score sheet, its order included, depends on anyone else's points or
+    choices, or on who holds what, even after sorting.
 11. Reading a sheet changes only that cousin's points and choices, and leaves them with exactly a
     hundred spent. A refused one changes nothing.
 12. If a cousin has spent all hundred, sending their sheet and reading it straight back changes
@@ -60,7 +60,7 @@ None.
 - Undo goes back as far as the start of this run.
 - `m` sorts the lots by their total, which is every cousin's points on all of a lot's keepsakes. It
   works before or after a division, and while cousins have points left.
-- The sorted order is the table's order from then on, in the file, the lists and the score sheets,
+- The sorted order is the table's order from then on, on the screen, in the file and in the lists,
   so a later `p` may propose differently. Rows never move by themselves as points change, and a new
   keepsake goes at the end.
 - Sorting is one change, which one `u` undoes. Typed digits are entered first, as a change of their
@@ -79,6 +79,9 @@ None.
 - A signal that comes during the last save or the rescue takes effect once that's done.
 - `o` and `i` aren't commands in the middle of a number, so `4o` is refused and not entered as 4.
 - Only UTF-8 counts as text, so a sheet in UTF-16 or an old Windows encoding can't be read.
+- Every sheet lists the lots alphabetically by name, ignoring case, whatever the table's order. A
+  set stays together, in its own order, where its first keepsake's name puts it. Beyond plain
+  letters the order is Unicode's, so a space comes before a letter, 10 before 2, and é after z.
 - A sheet's file is named by the cousin's column and name, as in 2-Ben.txt. A character that some
   disks don't allow becomes `_`, and a very long name is cut short.
 - If sending fails partway, the sheets that were written stay, and the next `o` takes a new folder.
@@ -92,7 +95,8 @@ None.
   or nothing. No number means 0, and so does leaving a keepsake out. With neither phrase, the choice
   about that copy stays.
 - A sheet's numbers are scaled to a hundred. Each gets its proportion, rounded down, and the points
-  left over go one each to the largest remainders, or on a tie to the higher row.
+  left over go one each to the largest remainders, or on a tie to the keepsake that's earlier in
+  the order that sheets are sent in, however the returned one is arranged.
 - A number above 0 that shrinks to 0 asks for a copy, unless the cousin has turned that copy down,
   either on the sheet or earlier.
 - A name that isn't in the table is skipped if it has no number above 0 and neither phrase.

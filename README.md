@@ -52,18 +52,19 @@ be envy that breaks the promise.
 | `u`, `?`, `q` | Undo, show the keys, quit |
 
 `m` brings the lots that you most need to talk about to the top. A set moves as one, and lots with
-equal totals stay in their order. The new order is saved, and the lists and score sheets follow it.
-Rows don't move by themselves as points change, so press `m` again when you want them to.
+equal totals stay in their order. The new order is saved, and the lists follow it. Rows don't move
+by themselves as points change, so press `m` again when you want them to.
 
 ## Score sheets
 Cousins who live apart can each fill in a private sheet. `o` writes them to score-sheets/1 in the
-current folder, or score-sheets/2 if that's taken, and so on. Each says how to fill it in.
+current folder, or score-sheets/2 if that's taken, and so on. Each says how to fill it in, and
+lists the lots alphabetically, since the table's own order could show what the others want.
 
     Score sheet for Ada
-    [30] Wedding album, 1952
-    [ ] Farm photographs
     [5 no copy] Christmas slides
+    [ ] Farm photographs
     [copy] School photographs
+    [30] Wedding album, 1952
 
 Put what comes back into a folder returned-sheets, under any file names, and press `i` in each
 cousin's column. The sheet replaces that cousin's points, scaled to come to a hundred, and one `u`
@@ -125,14 +126,15 @@ checked as the program runs.
 - Only a save, a rescue, `w` and `o` write to the disk, and `o` never replaces a file.
 
 **Score sheets**
-- A sheet shows only the keepsakes' names, ties and order, and that cousin's own name, points and
-  choices. That it goes into the right cousin's file is only tested. **The order isn't private:**
-  after `m`, it shows which lots the others wanted most, so send the sheets before you sort.
+- A sheet shows only the keepsakes' names and ties, and that cousin's own name, points and choices.
+  It's the same whatever order the lots are in, given that no two keepsakes have one name. That it
+  goes into the right cousin's file is only tested.
 - Reading a sheet changes only that cousin's points and choices, and leaves them with exactly a
   hundred spent. A sheet that's refused changes nothing.
 - A sheet's numbers are scaled to a hundred by the rules in NOTES.md. What's left out gets 0, and
   what shrinks to 0 gets a copy unless that was turned down. Only this working is proved. Finding
-  the file, reading its lines and putting the results in the right rows are only tested.
+  the file, reading its lines, finding each keepsake's place on the sheet to settle a tie, and
+  putting the results in the right rows are only tested.
 - If a cousin has spent all hundred, the same points and choices come out of that working unchanged.
   That a real sheet can be sent and read straight back with no change is only tested.
 
@@ -152,12 +154,13 @@ checked as the program runs.
 - **The rescue:** after `q`, Ctrl-C, each kind of signal that can be caught and a real terminal
   that's closed, with a second signal on the way, with three runs at once, and with a failing disk.
 - **Score sheets:** untidy ones on random tables against a plain model, each kind of refusal, and
-  what the screen says. Sheets with awkward and random names are sent and read straight back.
+  what the screen says. That they're alphabetical, and that a reply is scaled the same way however
+  the table is ordered. Sheets with awkward and random names are sent and read straight back.
   Sending is tried with a failing disk, a signal and three runs at once. With 30 cousins and 2,000
   keepsakes, `o` and `i` each take under a tenth of a second on a fast disk.
 - **Sorting:** what the screen says, that typed digits are entered first, that the cursor keeps its
-  column, and that the file, the lists and new score sheets have the new order. With 30 cousins and
-  2,000 keepsakes, `m` takes under a tenth of a second on a fast disk.
+  column, and that the file and the lists have the new order. With 30 cousins and 2,000 keepsakes,
+  `m` takes under a tenth of a second on a fast disk.
 - **The search for a proposal:** that it ends, that it always gives the same answer, and that lots
   with no points go to whoever has the fewest. It takes about half a second for 30 cousins and 2,000
   keepsakes. It usually finds a division with no envy at all if there is one, but it can miss it.

@@ -10,8 +10,9 @@ pub spec fn remainder(number: Int, total: Int) -> Int {
   number * 100 - rounded_down(number, total) * total
 }
 
-pub fn to_budget(numbers: [Points]) -> List<Points> {
-  proved require numbers.sum() > 0
+// `positions` says how far down the sheet each number's keepsake was sent out.
+pub fn to_budget(numbers: [Points], positions: [Size]) -> List<Points> {
+  proved require numbers.sum() > 0 and positions.size == numbers.size
   claim result.size == numbers.size and result.sum() == 100
 
   // Each gets its proportion, rounded down, and at most one of the points that are left over.
@@ -19,7 +20,7 @@ pub fn to_budget(numbers: [Points]) -> List<Points> {
     0 <= result[row] - rounded_down(numbers[row], numbers.sum()) <= 1
   }
 
-  // Those go to the largest remainders, and on a tie to the higher row.
+  // Those go to the largest remainders, and on a tie to the one that's earlier on the sheet.
   claim every raised in 0..numbers.size {
     every other in 0..numbers.size {
       total = numbers.sum()
@@ -27,7 +28,7 @@ pub fn to_budget(numbers: [Points]) -> List<Points> {
           and result[other] == rounded_down(numbers[other], total) {
         remainder(numbers[raised], total) > remainder(numbers[other], total)
           or (remainder(numbers[raised], total) == remainder(numbers[other], total)
-            and raised < other)
+            and positions[raised] <= positions[other])
       }
     }
   }
@@ -44,14 +45,15 @@ pub fn to_budget(numbers: [Points]) -> List<Points> {
   remainders = numbers.map(number => number * budget % total)
   proof nothing_is_lost(numbers, total, floors, remainders)
 
-  extra = spare_points(remainders, total, budget - floors.sum())
+  extra = spare_points(remainders, positions, total, budget - floors.sum())
   scaled = List.filled_by(numbers.size, row => Points(floors[row] + extra[row]))
   proof adds_up(floors, extra, scaled)
   scaled
 }
 
 // Returns 1 for the rows with the `count` largest remainders, and 0 for the rest.
-fn spare_points(remainders: [Int], total: Int, count: Int) -> List<Int> {
+fn spare_points(remainders: [Int], positions: [Size], total: Int, count: Int) -> List<Int> {
+  proved require positions.size == remainders.size
   proved require total > 0 and remainders.sum() == count * total
   proved require every each in remainders { 0 <= each < total }
   claim result.size == remainders.size and result.sum() == count
@@ -59,7 +61,7 @@ fn spare_points(remainders: [Int], total: Int, count: Int) -> List<Int> {
     result[row] == 0 or (result[row] == 1 and remainders[row] > 0)
   }
 
-  claim is_in_order(remainders, result)
+  claim is_in_order(remainders, positions, result)
 
   // Once a row has had its point, it's owed less than nothing.
   var owed = copy remainders, extra = List.filled(remainders.size, 0)
@@ -70,7 +72,8 @@ fn spare_points(remainders: [Int], total: Int, count: Int) -> List<Int> {
         or (extra[row] == 1 and owed[row] < 0 and remainders[row] > 0)
     }
 
-    row = owed.find_max_by(each => each) else panic("there's a number")
+    turns = List.filled_by(owed.size, row => (-owed[row], positions[row]))
+    row = turns.find_min_by(turn => turn) else panic("there's a number")
     extra[row] = 1
     owed[row] -= total
   }
@@ -78,12 +81,12 @@ fn spare_points(remainders: [Int], total: Int, count: Int) -> List<Int> {
   extra
 }
 
-spec fn is_in_order(remainders: [Int], extra: [Int]) -> Bool {
-  extra.size == remainders.size and every raised in 0..extra.size {
+spec fn is_in_order(remainders: [Int], positions: [Size], extra: [Int]) -> Bool {
+  extra.size == remainders.size and positions.size == extra.size and every raised in 0..extra.size {
     every other in 0..extra.size {
       if extra[raised] == 1 and extra[other] == 0 {
         remainders[raised] > remainders[other]
-          or (remainders[raised] == remainders[other] and raised < other)
+          or (remainders[raised] == remainders[other] and positions[raised] <= positions[other])
       }
     }
   }

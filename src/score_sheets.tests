@@ -62,8 +62,8 @@ test "Ben's sheet has his own points, and nothing that the others do shows in it
     expect first[1].lines().filter(line => not line.is_blank() and not line.starts_with("#"))[..5]
       == [
         "Score sheet for Ben",
-        "[10] Wedding album, 1952",
-        "[5] Wedding portrait",
+        "[5] Christmas slides",
+        "[20] Farm photographs",
         "[45] Grandpa's navy album",
         "[ ] Oil portrait of Great-aunt Rose",
       ]
@@ -164,7 +164,7 @@ fn copies(cousin: Size) -> List<Text> {
   })
 }
 
-test "Dev's numbers are scaled, and the higher row gets the odd point" with scenarios {
+test "Dev's numbers are scaled, and the first on his sheet gets the odd point" with scenarios {
   scenarios.run(main.main, autostart: false, () => {
     app = proposed_example()
     before = saved()
@@ -187,8 +187,8 @@ test "Dev's numbers are scaled, and the higher row gets the odd point" with scen
 
     screen = press(app, "{right.repeat(3)}i")
     expect screen.contains("Read Dev's sheet from dev. Its numbers came to 6, and were scaled")
-    expect not screen.contains("Left out") and screen.contains("to Dev 0 0 34 [66]")
-    expect points(3) == [0, 0, 0, 34, 33, 0, 0, 0, 33, 0] and saved().holders() == before.holders()
+    expect not screen.contains("Left out") and screen.contains("to Dev 0 0 33 [67]")
+    expect points(3) == [0, 0, 0, 33, 33, 0, 0, 0, 34, 0] and saved().holders() == before.holders()
     expect copies(3) == ["Unknown man with a bicycle"]
   })
 }

@@ -27,7 +27,7 @@ data Line { name: Name, mark: Mark }
 pub fn text_for(family: Family, cousin: Size) -> Text {
   require cousin < family.cousins.size
 
-  lay_out(family.cousins[cousin], own_lines(family, cousin))
+  lay_out(family.cousins[cousin], alphabetical(own_lines(family, cousin)))
 }
 
 // Two tables give a cousin the same sheet if they agree on the keepsakes, the ties and that
@@ -46,6 +46,25 @@ pub proof fn hides_the_order(first: Family, second: Family, cousin: Size) {
   require is_permutation(first.lots, second.lots)
   require first.lots.all_distinct(lot => unicode.name_key(lot.keepsakes[0].name))
   claim text_for(first, cousin) == text_for(second, cousin)
+
+  (these, those) = (own_lines(first, cousin), own_lines(second, cousin))
+  prove is_permutation(these, those)
+  prove these.all_distinct(lines => unicode.name_key(lines[0].name))
+  has_one_order(these, those)
+}
+
+proof fn has_one_order(first: [List<Line>], second: [List<Line>]) {
+  require is_permutation(first, second), every lines in first { lines.size > 0 }
+  require first.all_distinct(lines => unicode.name_key(lines[0].name))
+  claim alphabetical(first) == alphabetical(second)
+
+  (these, those) = (alphabetical(first), alphabetical(second))
+  permutation_distinct(those, first, lines => unicode.name_key(lines[0].name))
+  permutation_sorted(
+    these,
+    those,
+    (above, below) => unicode.name_key(above[0].name) < unicode.name_key(below[0].name),
+  )
 }
 
 pub spec fn looks_alike(first: Lot, second: Lot, cousin: Size) -> Bool {
@@ -61,6 +80,26 @@ fn own_lines(family: Family, cousin: Size) -> List<List<Line>> {
     name: keepsake.name,
     mark: keepsake.marks[cousin],
   }))
+}
+
+// Every sheet is in this order, since the table's own can show what the others want.
+fn alphabetical(lots: [List<Line>]) -> List<List<Line>> {
+  require every lines in lots { lines.size > 0 }
+  claim is_permutation(result, lots)
+  claim every below in 0..result.size {
+    every above in 0..below {
+      unicode.name_key(result[above][0].name) <= unicode.name_key(result[below][0].name)
+    }
+  }
+
+  lots.sorted_by(lines => unicode.name_key(lines[0].name))
+}
+
+// Returns how far down a cousin's sheet each of the keepsakes is.
+fn positions_on_sheet(family: Family, cousin: Size, keepsakes: [Name]) -> List<Size> {
+  var positions = Map<Name, Size>()
+  for at, line in alphabetical(own_lines(family, cousin)).flatten() { positions[line.name] = at }
+  keepsakes.map(name => positions.get(name) else panic("a sheet lists every keepsake"))
 }
 
 fn lay_out(cousin: Name, lots: [List<Line>]) -> Text {
@@ -126,7 +165,7 @@ pub fn interpret(family: Family, cousin: Size, text: Str) -> Reading {
 
   names = family.places().map(place => family.keepsake(place).name)
   written = parse(names, text)
-  marks = new_marks(written, family.column(cousin))
+  marks = new_marks(written, family.column(cousin), positions_on_sheet(family, cousin, names))
 
   var total = 0, left_out = List<Name>(), shrunk = List<Name>()
   for row, name in names {
@@ -144,15 +183,16 @@ pub fn interpret(family: Family, cousin: Size, text: Str) -> Reading {
 fn number_in(written: Mark?) -> Points { written?.points else 0 }
 
 // Returns the column that replaces `before`.
-fn new_marks(written: [Mark?], before: [Mark]) -> List<Mark> {
-  require written.size == before.size
+fn new_marks(written: [Mark?], before: [Mark], positions: [Size]) -> List<Mark> {
+  require written.size == before.size, positions.size == before.size
   claim fails == every each in written { number_in(each) == 0 }
   claim if succeeds {
     result.size == before.size and result.sum(mark => mark.points) == 100
   }
 
   claim if succeeds {
-    result.map(mark => mark.points) == scaling.to_budget(written.map(each => number_in(each)))
+    result.map(mark => mark.points)
+      == scaling.to_budget(written.map(each => number_in(each)), positions)
   }
 
   // A keepsake that's left out gets 0, and its copy is as it was.
@@ -187,7 +227,7 @@ fn new_marks(written: [Mark?], before: [Mark]) -> List<Mark> {
   }
 
   if numbers.all(number => number == 0) { fail Refused.not_filled_in }
-  points = scaling.to_budget(numbers)
+  points = scaling.to_budget(numbers, positions)
   List.filled_by(before.size, row => {
     chosen = written[row]?.wants_copy else before[row].wants_copy
     has_shrunk = numbers[row] > 0 and points[row] == 0

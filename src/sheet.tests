@@ -153,11 +153,14 @@ test "a number that shrinks to 0 asks for a copy, unless that copy was turned do
 }
 
 // A plain model, from the ticket's words, which calls none of the program's code.
-fn modeled_points(numbers: [Int]) -> List<Int> {
+fn modeled_points(family: Family, numbers: [Int]) -> List<Int> {
+  set_names =
+    family.lots.flat_map(lot => lot.keepsakes.map(_ => lot.keepsakes[0].name.lower_ascii()))
   total = numbers.sum()
   var points = numbers.map(number => number * 100 / total)
-  rows =
-    List.filled_by(numbers.size, row => row).sorted_by(row => (-(numbers[row] * 100 % total), row))
+  rows = List
+    .filled_by(numbers.size, row => row)
+    .sorted_by(row => (-(numbers[row] * 100 % total), set_names[row][..], row))
   left_over = 100 - points.sum()
   for row in rows[..left_over] { points[row] += 1 }
   points
@@ -207,7 +210,7 @@ test "however untidy a sheet is, it's read as a plain model says" (
   }
 
   var marks = List<Mark>(), shrunk = List<Name>()
-  for row, points in modeled_points(numbers) {
+  for row, points in modeled_points(family, numbers) {
     if numbers[row] > 0 and points == 0 {
       shrunk.push(all[row].name)
       if choices[row] != false { choices[row] = true }

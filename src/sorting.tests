@@ -91,17 +91,17 @@ test "the sorted order is still there when the file is opened again" with scenar
   })
 }
 
-test "new sheets have the sorted order, and one from before still reads true" with scenarios {
+test "sorting changes no sheet, and one from before still reads true" with scenarios {
   scenarios.run(main.main, autostart: false, () => {
     app = open_table(small_table)
     expect press(app, "omo").contains("score-sheets/2.")
     expect contents("score-sheets/2/1-Ada.txt").lines().filter(line => line.starts_with("[")) == [
+      "[10] Letters",
+      "[50] Portrait",
+      "[ ] Slides",
+      "[15] Tintype",
       "[20] Volume 1",
       "[5] Volume 2",
-      "[15] Tintype",
-      "[50] Portrait",
-      "[10] Letters",
-      "[ ] Slides",
     ]
 
     sorted = saved()

@@ -76,7 +76,8 @@ try:
         file.writelines(f"[1] {lot['keepsakes'][0]['name']}\n" for lot in lots)
 
     press("i", "2000,")
-    assert saved_column(0) == [(1, None)] * 100 + [(0, True)] * 1900
+    first = sorted(range(KEEPSAKES), key=lambda row: keepsake(row)["name"].lower())[:100]
+    assert saved_column(0) == [(1, None) if row in first else (0, True) for row in range(KEEPSAKES)]
     press("u", "Undone.")
     assert saved_column(0) == [(1, None)] * 100 + [(0, None)] * 1900
 finally:
