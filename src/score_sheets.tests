@@ -271,6 +271,39 @@ test "empty brackets excuse an unknown name, but don't fill in a sheet" with sce
   })
 }
 
+test "a number or a remark beside the brackets refuses the sheet" with scenarios {
+  (lines, number) = each(
+    ("[5] Wedding portrait\n[ ] 40 Farm photographs", 3),
+    ("[5] Wedding portrait\n[ ] farm photographs 40", 3),
+    ("[5] Wedding portrait\n[0] Farm photographs - copy please", 3),
+    ("[ ] 40 Farm photographs", 2),
+  )
+
+  scenarios.run(main.main, autostart: false, () => {
+    app = proposed_example()
+    before = saved()
+    write_file("returned-sheets/ada.txt", "Score sheet for Ada\n{lines}\n")
+    screen = press(app, "i")
+    expect screen.contains("Refused ada.txt, line {number}: Farm photographs ")
+      and saved() == before
+    expect screen.contains("Numbers go inside the brackets")
+  })
+}
+
+test "an unknown name is still skipped if it holds no keepsake that's left out" with scenarios {
+  (lines, row) = each(
+    ("[5] Wedding portrait\n[ ] Letters, 1940", 1),
+    ("[5] Farm photographs\n[ ] More farm photographs", 4),
+    ("[ ] More farm photographs\n[5] Farm photographs", 4),
+  )
+
+  scenarios.run(main.main, autostart: false, () => {
+    app = proposed_example()
+    write_file("returned-sheets/ada.txt", "Score sheet for Ada\n{lines}\n")
+    expect press(app, "i").contains("Read Ada's sheet") and points(0)[row] == 100
+  })
+}
+
 test "a sheet is read only if its cousin has just one, and no file is touched" with scenarios {
   scenarios.run(main.main, autostart: false, () => {
     app = proposed_example()
