@@ -1,6 +1,7 @@
 import random
 import ./family { Keepsake }
 import ./samples { drawn_family }
+import ./wording
 
 test in_brackets {
   Mark { points: 30 }                   => "30"
@@ -221,6 +222,45 @@ test "however untidy a sheet is, it's read as a plain model says" (
 
   expect interpret(family, cousin, text)
     == Reading { marks, total: numbers.sum(), left_out, shrunk }
+}
+
+// What a cousin might write outside the brackets, before a name and after it.
+const asides: List<(Text, Text)> = [
+  ("40 ", ""),
+  ("7", ""),
+  ("", " 40"),
+  ("", " - copy please"),
+  ("no copy of ", ", thanks"),
+  ("[30] ", ""),
+  ("", " [30]"),
+  ("*", "*"),
+]
+
+test "a keepsake that's named on a line is never taken as left out, whatever is beside it" (
+  seed: Int,
+  lots: LotCount,
+) {
+  family = drawn_family(seed, 1, lots)
+  var rng = random.new(seed), names = family.places().map(place => family.keepsake(place).name)
+  rng.shuffle(edit names)
+
+  var text = "Score sheet for C0\n", first_aside: (Int, Name)? = none
+  for at, name in names {
+    if rng.below(6) == 0 or (at == names.size - 1 and first_aside is none) {
+      (before, after) = asides[rng.below(asides.size)]
+      if first_aside is none { first_aside = (text.count("\n") + 1, name) }
+      text.add(untidy_line(edit rng, 0, "", "{before}{name}{after}"))
+    } else if rng.below(4) > 0 {
+      text.add(untidy_line(edit rng, rng.below(3), "", name))
+    }
+  }
+
+  (number, name) = first_aside else panic("the last line has one if no other does")
+  outcome = "left out {interpret(family, 0, text).left_out}" catch reason {
+    wording.sheet_refused("reply", reason)
+  }
+
+  expect outcome.starts_with("Refused reply, line {number}: {name} ")
 }
 
 // Pieces of names that might be taken for part of a sheet, or for each other.
