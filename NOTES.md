@@ -102,7 +102,11 @@ None.
 - A name that isn't in the table is skipped if it has no number above 0 and neither phrase.
   Otherwise the sheet is refused, as is one that lists a keepsake twice or has any other line that
   doesn't fit, such as brackets with no name. The refusal gives the file, the first such line and
-  what's wrong. A sheet with no number above 0 is refused as not filled in.
+  what's wrong.
+- Failing that, a sheet is refused if a line that would be skipped contains, ignoring case, the name
+  of a keepsake that the sheet leaves out. The refusal gives the file, the first such line and the
+  longest such name in it, and says that numbers go inside the brackets. Failing that too, a sheet
+  with no number above 0 is refused as not filled in.
 - After a sheet is read, the screen names the file, what its numbers came to if they were scaled,
   and every keepsake that was left out or shrank to 0. A long report gets a page that scrolls.
 - Reading a sheet is one change, which one `u` undoes. If the table already agrees with the sheet,

@@ -70,7 +70,10 @@ Put what comes back into a folder returned-sheets, under any file names, and pre
 cousin's column. The sheet replaces that cousin's points, scaled to come to a hundred, and one `u`
 undoes that. NOTES.md has the exact rules.
 
-There are two limits:
+There are three limits:
+- Numbers go inside the brackets. A line such as `[ ] 40 Farm photographs` gets the sheet refused,
+  but only if it has the whole name of a keepsake that the sheet otherwise leaves out. If the name
+  is misspelled, or has a line of its own too, the line is skipped and its number is lost.
 - `o` and `i` aren't commands in the middle of a number, since they look like 0 and 1. Press Enter
   or an arrow first.
 - Only UTF-8 counts as text. A sheet that was saved as UTF-16, or in an old Windows encoding, has to

@@ -147,7 +147,12 @@ pub fn is_for(cousin: Name, text: Str) -> Bool {
 }
 
 // What's wrong with a line.
-pub type Fault = malformed | bad_brackets | unknown(name: Text) | repeated(name: Text)
+pub type Fault =
+  | malformed
+  | bad_brackets
+  | unknown(name: Text)
+  | repeated(name: Text)
+  | not_alone(name: Text)  // It has more than this keepsake's name outside the brackets.
 
 pub type Refused = bad_line(number: Int, Fault) | not_filled_in
 
@@ -240,21 +245,39 @@ fn parse(keepsakes: [Name], text: Str) -> List<Mark?> {
   var rows = Map<Text, Size>()
   for row, name in keepsakes { rows[unicode.name_key(name)] = row }
 
-  var written = List<Mark?>.filled(keepsakes.size, none)
+  var written = List<Mark?>.filled(keepsakes.size, none), skipped = List<(Int, Str)>()
   for at, (number, line) in content_lines(text) {
     if at == 0 { continue }  // That's the heading.
     (inside, name) = split_line(line) else fail Refused.bad_line(number, :malformed)
     mark = from_brackets(inside) else fail Refused.bad_line(number, :bad_brackets)
     row = rows.get(unicode.name_key(name)) else {
-      if mark == Mark {} { continue }
-      fail Refused.bad_line(number, :unknown(name))
+      if mark != Mark {} { fail Refused.bad_line(number, :unknown(name)) }
+      skipped.push((number, line))
+      continue
     }
 
     if written[row] is not none { fail Refused.bad_line(number, :repeated(keepsakes[row])) }
     written[row] = mark
   }
 
+  left_out = rows.filter((_, row) => written[row] is none)
+  for (number, line) in skipped {
+    row = longest_named(left_out, line) else continue
+    fail Refused.bad_line(number, :not_alone(keepsakes[row]))
+  }
+
   written
+}
+
+// Returns the row of the longest name that's in the line, since one name can be part of another.
+fn longest_named(rows: Map<Text, Size>, line: Str) -> Size? {
+  text = unicode.name_key(line)
+  var longest: Size? = none, size = 0
+  for key, row in rows {
+    if key.size > size and text.contains(key) { (longest, size) = (row, key.size) }
+  }
+
+  longest
 }
 
 // Returns what's in the brackets, and the name after them, which may have brackets of its own.

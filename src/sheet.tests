@@ -135,6 +135,23 @@ test "a name that isn't in the table is skipped if nothing is asked of it" {
   expect parse(keepsakes, text) == [none, Mark { points: 5 }, Mark {}]
 }
 
+test "any other bad line is given before one that has something beside a name" {
+  text = "Score sheet for Ada\n[ ] 40 Photo\n[5] Letters"
+  expect parse(keepsakes, text) fails Refused.bad_line(3, :unknown("Letters"))
+}
+
+test "the longest name that's left out is the one that's found in a line, whatever its case" {
+  (lines, name) = each(
+    ("[ ] 40 wedding album", "Wedding album"),
+    ("[ ] 40 wedding album\n[ ] Wedding album", "Wedding"),
+    ("[ ] ZOE\u{308} IN DER STRASSE 40", "Zoë in der Straße"),
+    ("[ ] ΟΔΥΣΣΕΎΣx40", "Οδυσσεύς"),
+  )
+
+  names: List<Name> = ["Album", "Wedding album", "Wedding", "Zoë in der Straße", "Οδυσσεύς"]
+  expect parse(names, "Score sheet for Ada\n{lines}") fails Refused.bad_line(2, :not_alone(name))
+}
+
 test "a number that shrinks to 0 asks for a copy, unless that copy was turned down" {
   (earlier, phrase, is_wanted) = each<(Bool?, Str, Bool)>(
     (none, "", true),

@@ -144,6 +144,7 @@ pub fn sheet_refused(file: Str, reason: Refused) -> Text {
       `brackets can hold only a whole number from 0 to 100, and then "copy" or "no copy"`
     :unknown(name) => "{name} isn't in the table"
     :repeated(name) => "{name} is listed twice"
+    :not_alone(name) => "{name} has something else beside it. Numbers go inside the brackets"
   }
 
   "Refused {file}, line {number}: {problem}."

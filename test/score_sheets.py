@@ -80,6 +80,14 @@ try:
     assert saved_column(0) == [(1, None) if row in first else (0, True) for row in range(KEEPSAKES)]
     press("u", "Undone.")
     assert saved_column(0) == [(1, None)] * 100 + [(0, None)] * 1900
+
+    # Each line that's skipped is searched for each keepsake that's left out.
+    with open(b"returned-sheets/r\xe9ponse", "w", encoding="utf-8") as file:
+        file.write("Score sheet for Cousin0\n")
+        file.writelines(f"[ ] Photograph number {row}, Chloë's\n" for row in range(KEEPSAKES))
+        file.write(f"[ ] 40 {keepsake(KEEPSAKES - 1)['name']}\n")
+
+    press("i", f"{KEEPSAKES + 2}:")
 finally:
     program.kill()
     program.wait()
