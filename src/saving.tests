@@ -281,6 +281,18 @@ test "however a run ends, its changes are in a new file, and no file is replaced
   })
 }
 
+test "quitting rescues a saved table if an older copy has been put back" with scenarios {
+  scenarios.run(main.main, autostart: false, () => {
+    write_file("family.json", example)
+    app = open_table()
+    expect_saved(app, "aLetters\r\r", example_with("Letters"))
+    write_file("family.json", example)
+    app.type_text("q")
+    expect app.wait_for_exit(10s) == 1 and read_file_bytes("family.json") == example
+    expect rescued(1) == example_with("Letters") and app.stderr().contains("rescued-tables/1.json")
+  })
+}
+
 // A shell passes a hangup on, so closing a window can send two.
 test "a signal that comes as the run is ending doesn't cost the changes" with scenarios {
   (ending, next) = (each(Ending.keys("q"), :closed_window, :signal(:int)), each(fatal_signals[..5]))
