@@ -3,8 +3,8 @@ import system { FakeDisk }
 import unix { SignalKind }
 import extra/tui
 import server/scenarios {
-  HostProcess, becomes_true, power_loss, read_file, read_file_bytes, set_disk_fault, start_command,
-  wait, write_file,
+  HostProcess, becomes_true, main_host, power_loss, read_file, read_file_bytes, remove_file,
+  set_disk_fault, start_command, wait, write_file,
 }
 import ./family { Family, Name, Place }
 import ./main
@@ -261,6 +261,15 @@ fn end_run(app: HostProcess, ending: Ending) -> Int {
   }
 }
 
+// Returns the exit code of a run whose table is saved.
+fn usual_code(ending: Ending) -> Int {
+  match ending {
+    :keys(keys) => if keys == "q" { 0 } else { 130 }
+    :closed_window => SignalKind.hup.exit_code()
+    :signal(kind) => kind.exit_code()
+  }
+}
+
 test "however a run ends, its changes are in a new file, and no file is replaced" with scenarios {
   (ending, taken) = (each(endings()), each([2, 3], [1, 3], [1, 2]))
   scenarios.run(main.main, autostart: false, () => {
@@ -290,6 +299,76 @@ test "quitting rescues a saved table if an older copy has been put back" with sc
     app.type_text("q")
     expect app.wait_for_exit(10s) == 1 and read_file_bytes("family.json") == example
     expect rescued(1) == example_with("Letters") and app.stderr().contains("rescued-tables/1.json")
+  })
+}
+
+// Has something else put these contents in the file, or delete it.
+fn meddle(contents: List<u8>?) {
+  if contents is some(bytes) {
+    write_file("family.json", bytes)
+  } else {
+    remove_file("family.json")
+  }
+}
+
+// The file is put back as it was, touched, emptied, given a slip of the same size, or deleted.
+fn meddlings(saved: [u8]) -> List<List<u8>?> {
+  [copy example, concat([saved, "\n"]), List<u8>(), saved.replace("Ada", "Eve"), none]
+}
+
+test "whatever becomes of the file, and however the run ends, the table is on the disk"
+    with scenarios {
+  (ending, kind, is_undone) = (each(endings()[..7]), each(0..5), each(false, true))
+  scenarios.run(main.main, autostart: false, () => {
+    write_file("family.json", example)
+    app = open_table()
+    var family = example_with("Letters")
+    expect_saved(app, "aLetters\r\r", family)
+    if is_undone {
+      family = table_in(example)
+      expect_saved(app, "u", family)
+    }
+
+    saved = read_file_bytes("family.json") else panic("it was just saved")
+    meddled = copy meddlings(saved)[kind]
+    meddle(meddled)
+    unsaved_code = end_run(app, ending)
+    code = app.wait_for_exit(10s)
+    power_loss()
+    if meddled is none {
+      expect read_file_bytes("family.json") == saved and rescued(1) is none
+      expect code == usual_code(ending)
+    } else {
+      expect read_file_bytes("family.json") == meddled and rescued(1) == family
+      expect code == unsaved_code
+      if ending is :closed_window { return }
+      expect app.terminal_output().contains(table_file.encode_on_one_line(family))
+      expect app.stderr().contains("rescued-tables/1.json")
+    }
+  })
+}
+
+test "whatever becomes of the file, a run that has changed nothing writes nothing" with scenarios {
+  (ending, meddled) = (each(endings()[..7]), each(meddlings(example)))
+  scenarios.run(main.main, autostart: false, () => {
+    write_file("family.json", example)
+    app = open_table()
+    press(app, "{down}{right}", "Ben values Wedding portrait")
+    meddle(meddled)
+    _ = end_run(app, ending)
+    expect app.wait_for_exit(10s) == usual_code(ending)
+    expect read_file_bytes("family.json") == meddled and rescued(1) is none
+  })
+}
+
+test "a table that's still in its file needs nothing more from a failing disk" with scenarios {
+  scenarios.run(main.main, autostart: false, () => {
+    write_file("family.json", example)
+    app = open_table()
+    expect_saved(app, "aLetters\r\r", example_with("Letters"))
+    main_host().edit_disk(disk => disk.syncs_before_failure = 0)
+    app.type_text("q")
+    expect app.wait_for_exit(10s) == 0 and rescued(1) is none
   })
 }
 
