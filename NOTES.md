@@ -70,6 +70,9 @@ None.
   nothing to undo. The cursor stays where it is, and so does a half-made tie or swap.
 - If something else has changed the file, the program doesn't save over it. Whenever a save fails,
   the screen says so and names the folder rescued-tables, and the save is tried again.
+- If a run has changed the table, even by a change that it then undid, then however it ends, a file
+  that no longer holds just what was last saved, or can't be read, counts as unsaved. A missing file
+  is written again. A run that has changed nothing writes nothing, whatever has become of the file.
 - If the save still fails at the end, the whole table is written to rescued-tables in the current
   folder, under the first of 1.json, 2.json and so on that's free. A run that has saved everything
   makes no such folder or file.

@@ -13,11 +13,13 @@ of yours breaks that, it says so. The lists also warn whoever packs if anyone ha
     tmp/main tmp/family.json            # press p for a proposal, and q to quit
     tmp/main tmp/family.json --print    # prints the lists
 
-Name a file that doesn't exist yet to start your own table. It's saved after every change. If a run
-ends with changes that can't be saved, the whole table goes to rescued-tables/1.json in the current
-folder, or 2.json if that's taken, and so on. That file opens like any table. There's no rescue if
-the program is killed outright, as by `kill -9` or a power cut, or if a disk or a terminal that has
-hung holds it up for five seconds after a signal.
+Name a file that doesn't exist yet to start your own table. It's saved after every change. A run
+that has changed the table looks at the file again as it ends, and writes it again if it's missing.
+If something else has changed the file, or the table can't be saved for another reason, the whole
+table goes to rescued-tables/1.json in the current folder, or 2.json if that's taken, and so on.
+That file opens like any table. There's no rescue if the program is killed outright, as by `kill -9`
+or a power cut, or if a disk or a terminal that has hung holds it up for five seconds after a
+signal.
 
 ```
  Keepsakes                             Ada    Ben   Cleo    Dev   Goes to
@@ -126,6 +128,9 @@ checked as the program runs.
 - Once the screen has closed, even because the terminal failed, the save gets a last try. If that
   fails, a rescue is tried, which never replaces a file. What it writes and where, and that a signal
   closes the screen, are only tested.
+- If the table has changed, it then counts as saved only if it has just been written, or the file
+  has just been read and has the bytes that the run remembers. That those are the bytes of the last
+  save is only tested.
 - Only a save, a rescue, `w` and `o` write to the disk, and `o` never replaces a file.
 
 **Score sheets**
@@ -156,6 +161,7 @@ checked as the program runs.
   back from a terminal and opened.
 - **The rescue:** after `q`, Ctrl-C, each kind of signal that can be caught and a real terminal
   that's closed, with a second signal on the way, with three runs at once, and with a failing disk.
+  After the last save, the file is also put back, edited, emptied or deleted.
 - **Score sheets:** untidy ones on random tables against a plain model, each kind of refusal, and
   what the screen says. That they're alphabetical, and that a reply is scaled the same way however
   the table is ordered. Sheets with awkward and random names are sent and read straight back.

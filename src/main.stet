@@ -46,8 +46,9 @@ const fatal_signals: List<SignalKind> = SignalKind.all.filter(
   kind => kind.can_be_received and kind is not (:winch | :chld | :cont | :tstp)
 )
 
-// `saved_revision` is the app's revision that the file holds.
-type State { app: App, file: TableFile, saved_revision: Int = 0, save_problem: Text? = none }
+// `saved_revision` is the app's revision that the file holds, or none if it's known to have lost
+// it.
+type State { app: App, file: TableFile, saved_revision: Int? = 0, save_problem: Text? = none }
 
 fn State.save(edit self) {
   // A revision counts as saved only once the table that it stands for has been written.
@@ -169,6 +170,17 @@ fn save_or_rescue(edit state: State) -> Bool {
     State.save failed _ and rescued == old state.app.family
   }
 
+  // A table that has changed is only safe if it's just been seen in the file, or written there.
+  claim if result and old state.app.revision > 0 {
+    TableFile.is_intact returned true
+      or any TableFile.save(_, written) returned _ { written == old state.app.family }
+  }
+
+  claim if old state.app.revision == 0 and old state.saved_revision == 0 {
+    result and TableFile.save never called
+  }
+
+  if state.app.revision > 0 and not state.file.is_intact() { state.saved_revision = none }
   state.save() catch problem {
     // This comes first, since printing to a window that's been closed may end the program.
     outcome = "the table is rescued in {table_file.rescue(state.app.family).display()}" catch e {

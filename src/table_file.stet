@@ -24,6 +24,16 @@ pub fn open(path: Path) -> (TableFile, Family) {
 
 pub fn TableFile.exists(self) -> Bool { @known is not none }
 
+// Returns whether the file can be read, and still holds what this run last saw or saved there.
+pub fn TableFile.is_intact(self) -> Bool {
+  claim if result {
+    any io.read(_, _) returned found { @known == found }
+  }
+
+  // Looking first spares waiting forever on a pipe that's been put in its place.
+  (io.stat(@path)?.kind == :file and @known == io.read(@path)) catch _ { false }
+}
+
 pub fn encode(family: Family) -> Text { json.pretty(encode_on_one_line(family)) }
 
 pub fn encode_on_one_line(family: Family) -> Text {

@@ -127,6 +127,19 @@ test "whatever is put in the file during a run stays there" {
   }
 }
 
+test "a file isn't intact if it can't be read, or if a folder has taken its place" {
+  (file, _) = open_with(sample)
+  expect file.is_intact()
+  if each(true, false) {
+    Fs.denied = ["family.json"]
+  } else {
+    io.remove("family.json")
+    io.make_folders("family.json")
+  }
+
+  expect not file.is_intact()
+}
+
 test "a file that's removed during a run is written again" {
   var (file, family) = open_with(sample)
   io.remove("family.json")
