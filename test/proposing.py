@@ -1,0 +1,90 @@
+#!/usr/bin/env python3
+"""Ends the built program, $PROGRAM, while it has far more proposing to do than a signal leaves time
+for. A simulated machine can't show this, since computing takes no time there."""
+import fcntl
+import json
+import os
+import pty
+import random
+import select
+import signal
+import struct
+import termios
+import time
+
+KEEPSAKES = 2000
+
+
+def slow_table(cousins):
+    """Each cousin gives 5 to the first keepsake, and 1 each to a random 95 of the next 100."""
+    rng = random.Random(1)
+    marks = [[{"points": 0} for _ in range(cousins)] for _ in range(KEEPSAKES)]
+    for cousin in range(cousins):
+        marks[0][cousin]["points"] = 5
+        for row in rng.sample(range(1, 101), 95):
+            marks[row][cousin]["points"] = 1
+
+    lots = [{"keepsakes": [{"name": f"Photo {row}", "marks": marks[row]}]} for row in range(KEEPSAKES)]
+    return json.dumps({"cousins": [f"Cousin {number}" for number in range(cousins)], "lots": lots})
+
+
+def wait_for(keyboard, text):
+    screen = b""
+    while text not in screen:
+        assert select.select([keyboard], [], [], 30)[0], f"it didn't show {text}, but {screen}"
+        screen += os.read(keyboard, 4096)
+
+
+def with_unsaved_letters(table):
+    """Opens the table, has something else add a blank line to the file, and adds Letters."""
+    with open("family.json", "w") as file:
+        file.write(table)
+
+    program, keyboard = pty.fork()
+    if program == 0:
+        fcntl.ioctl(0, termios.TIOCSWINSZ, struct.pack("4H", 24, 80, 0, 0))
+        signal.signal(signal.SIGHUP, signal.SIG_DFL)  # The tests may be running under nohup.
+        os.execv(os.environ["PROGRAM"], ["albums", "family.json"])
+
+    wait_for(keyboard, b"Family")
+    with open("family.json", "a") as file:
+        file.write("\n")
+
+    os.write(keyboard, b"aLetters\r\r")
+    wait_for(keyboard, b"saved")
+    return program, keyboard
+
+
+def end_run(program, keyboard, ending):
+    """Sends the signal, or for SIGHUP closes the window. Returns what was printed after that."""
+    printed = []
+    if ending != signal.SIGHUP:
+        os.kill(program, ending)
+        try:
+            while chunk := os.read(keyboard, 65536):
+                printed.append(chunk)
+        except OSError:
+            pass  # On Linux, this is how a read says that the program has closed the terminal.
+
+    os.close(keyboard)
+    assert os.waitstatus_to_exitcode(os.waitpid(program, 0)[1]) == -ending
+    return b"".join(printed)
+
+
+def take_table_with_letters(path):
+    with open(path) as file:
+        table = json.load(file)
+
+    os.remove(path)
+    assert [lot["keepsakes"][0]["name"] for lot in table["lots"][KEEPSAKES:]] == ["Letters"]
+    return table
+
+
+program, keyboard = with_unsaved_letters(slow_table(30))
+for _ in range(60):
+    os.write(keyboard, b"p")
+    time.sleep(2 / 60)
+
+time.sleep(1)
+end_run(program, keyboard, signal.SIGHUP)
+take_table_with_letters("rescued-tables/1.json")
