@@ -6,6 +6,7 @@ import json
 import os
 import pty
 import random
+import resource
 import select
 import signal
 import struct
@@ -44,6 +45,7 @@ def with_unsaved_letters(table):
     if program == 0:
         fcntl.ioctl(0, termios.TIOCSWINSZ, struct.pack("4H", 24, 80, 0, 0))
         signal.signal(signal.SIGHUP, signal.SIG_DFL)  # The tests may be running under nohup.
+        resource.setrlimit(resource.RLIMIT_CORE, (0, 0))  # SIGQUIT would leave a core file.
         os.execv(os.environ["PROGRAM"], ["albums", "family.json"])
 
     wait_for(keyboard, b"Family")
@@ -88,3 +90,20 @@ for _ in range(60):
 time.sleep(1)
 end_run(program, keyboard, signal.SIGHUP)
 take_table_with_letters("rescued-tables/1.json")
+
+# Just one proposal for this table outlasts the time that a signal leaves. Each u undoes the p
+# before it, so one that was acted on without its p would take Letters away.
+table = slow_table(80)
+for ending in [signal.SIGHUP, signal.SIGTERM, signal.SIGINT, signal.SIGQUIT, signal.SIGUSR1]:
+    for keys, is_deleted in [(b"p", False), (b"pu" * 30, False), (b"pu" * 30, True)]:
+        program, keyboard = with_unsaved_letters(table)
+        os.write(keyboard, keys)
+        time.sleep(0.2)
+        if is_deleted:
+            os.remove("family.json")
+
+        printed = end_run(program, keyboard, ending)
+        kept = take_table_with_letters("family.json" if is_deleted else "rescued-tables/1.json")
+        assert os.listdir("rescued-tables") == []
+        if ending != signal.SIGHUP and not is_deleted:
+            assert json.loads(printed[printed.index(b'{"cousins"'):].splitlines()[0]) == kept
