@@ -161,7 +161,8 @@ checked as the program runs.
   back from a terminal and opened.
 - **The rescue:** after `q`, Ctrl-C, each kind of signal that can be caught and a real terminal
   that's closed, with a second signal on the way, with three runs at once, and with a failing disk.
-  After the last save, the file is also put back, edited, emptied or deleted.
+  After the last save, the file is also put back, edited, emptied or deleted. The window is closed,
+  and signals are sent, in the middle of long proposals with more keys waiting.
 - **Score sheets:** untidy ones on random tables against a plain model, each kind of refusal, and
   what the screen says. That they're alphabetical, and that a reply is scaled the same way however
   the table is ordered. Sheets with awkward and random names are sent and read straight back.

@@ -1,5 +1,6 @@
 // The state of the interface, and what the user can do to it. This module knows nothing about the
 // screen or the disk.
+import cores
 import unicode
 import ./envy { Opinion }
 import ./family {
@@ -269,14 +270,31 @@ pub fn App.sort_by_total(edit self) {
   @tell("The most wanted are now first. Press u to undo that.")
 }
 
-pub fn App.propose(edit self) {
+// Returns false if the run is being ended, and the proposal was dropped unfinished.
+pub fn App.propose(edit self) -> Bool {
+  claim result or @family == old @family
+
+  // The search can take longer than a signal leaves, so it runs where one can interrupt it.
   before = copy @family
-  if not @change((edit family) => family.divide()) { return }
+  outcome = cores.compute(() => divided(before)) catch refusal {
+    @warn(wording.refusal(refusal))
+    return true
+  }
+
+  proposed = outcome else return false
+  _ = @change((edit family) => family = proposed)
   if before.is_divided() and before != @family {
     @tell("This is the program's proposal. Press u to get the last division back.")
   } else {
     @tell("This is the program's proposal.")
   }
+
+  true
+}
+
+fn divided(take family: Family) -> Family {
+  family.divide()
+  family
 }
 
 const not_divided = "Nothing has been divided yet. Press p for a proposal."

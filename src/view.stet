@@ -137,7 +137,8 @@ fn perform(edit state: App, command: Command) {
     :tie => state.tie()
     :untie => state.untie()
     :sort => state.sort_by_total()
-    :propose => state.propose()
+    // The keys behind a proposal that's dropped go too, or a u would undo some earlier change.
+    :propose => if not state.propose() { ui.quit() }
     :swap => state.swap()
     :give => state.give()
     :envy => state.explain_envy()
