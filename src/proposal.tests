@@ -71,6 +71,18 @@ test "leaving nobody with nothing comes before having less envy" {
   expect propose(scores_of([[100, 0, 0], [90, 10, 0], [0, 90, 10]])) == [0, 1, 2]
 }
 
+test "two cousins swap their whole shares if one gains and the other is as well off" {
+  scores = scores_of([[20, 15, 25, 40], [30, 30, 5, 35], [20, 35, 10, 35]])
+  expect propose(scores) == [0, 2, 0, 1]
+  expect worst_envy(scores, propose(scores), removes_one: false) == 0
+}
+
+test "two cousins swap one lot each if one gains and the other is as well off" {
+  scores = scores_of([[50, 0, 50], [16, 47, 37]])
+  expect propose(scores) == [0, 1, 1]
+  expect worst_envy(scores, propose(scores), removes_one: false) == 0
+}
+
 test "lots that nobody wants even out the number of lots" {
   expect propose(scores_of([[50, 50, 0, 0, 0, 0], [0, 0, 100, 0, 0, 0]])) == [0, 0, 1, 1, 0, 1]
 }
