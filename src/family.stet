@@ -535,6 +535,10 @@ pub fn Family.divide(edit self) {
 
   claim if succeeds { proposal.wastes_nothing((old self).scores(), @holders()) }
   claim if succeeds { serving.serves_most((old self).scores(), @holders()) }
+  claim if succeeds {
+    proposal.leaves_no_free_trade((old self).scores(), @holders())
+  }
+
   claim has_same_keepsakes(old @lots, @lots)
 
   if @cousins.is_empty() { fail Refusal.no_cousins }

@@ -20,6 +20,61 @@ pub spec fn wastes_nothing(scores: Scores, holders: [Size]) -> Bool {
   }
 }
 
+// Every cousin's envy of every share, added up.
+pub spec fn total_envy(scores: Scores, holders: [Size]) -> Int {
+  range_list(0, scores.cousin_count).sum(judge => envy_felt(scores, holders, judge))
+}
+
+pub spec fn envy_felt(scores: Scores, holders: [Size], judge: Int) -> Int {
+  range_list(0, scores.cousin_count).sum(holder => {
+    max(worth(scores, holders, judge, holder) - worth(scores, holders, judge, judge), 0)
+  })
+}
+
+// Of the two cousins who trade, one gains and neither loses, so nobody is newly left out. The total
+// envy doesn't rise, and the other rules for proposals still hold.
+pub spec fn is_free(
+  scores: Scores,
+  before: [Size],
+  after: [Size],
+  first: Int,
+  second: Int,
+) -> Bool {
+  first_gain = worth(scores, after, first, first) - worth(scores, before, first, first)
+  second_gain = worth(scores, after, second, second) - worth(scores, before, second, second)
+  first_gain >= 0
+    and second_gain >= 0
+    and (first_gain > 0 or second_gain > 0)
+    and total_envy(scores, after) <= total_envy(scores, before)
+    and keeps_promise(scores, after)
+    and wastes_nothing(scores, after)
+}
+
+pub spec fn is_free_lot_swap(scores: Scores, holders: [Size], lot: Int, other_lot: Int) -> Bool {
+  first = holders.get(lot) else return false
+  second = holders.get(other_lot) else return false
+  swapped = holders.with_item_at(lot, second).with_item_at(other_lot, first)
+  is_free(scores, holders, swapped, first, second)
+}
+
+pub spec fn is_free_share_swap(scores: Scores, holders: [Size], first: Size, second: Size) -> Bool {
+  swapped = holders.map(holder => {
+    if holder == first { second } else if holder == second { first } else { holder }
+  })
+
+  is_free(scores, holders, swapped, first, second)
+}
+
+// No two cousins could swap one lot each, or their whole shares, for free.
+pub spec fn leaves_no_free_trade(scores: Scores, holders: [Size]) -> Bool {
+  (every lot in 0..holders.size {
+    every other_lot in 0..lot { not is_free_lot_swap(scores, holders, lot, other_lot) }
+  })
+    and every first in 0..scores.cousin_count {
+      every second in 0..first { not is_free_share_swap(scores, holders, first, second) }
+    }
+}
+
 // Returns the cousin who gets each lot. The same scores always give the same division.
 pub fn propose(scores: Scores) -> List<Size> {
   require scores.cousin_count > 0
@@ -27,6 +82,7 @@ pub fn propose(scores: Scores) -> List<Size> {
   claim keeps_promise(scores, result)
   claim wastes_nothing(scores, result)
   claim serves_most(scores, result)
+  claim leaves_no_free_trade(scores, result)
 
   var holders = attempt(scores, 0), least = drawbacks(scores, holders)
   for seed in 1..attempts {

@@ -211,3 +211,58 @@ test "in families of twelve, no division gives more cousins something that they 
   expect served.count(is_served => is_served) == most_that_can_be_served(scores)
   expect worst_envy(scores, holders, removes_one: true) == 0
 }
+
+// A plain model, from the ticket's words: what each cousin thinks of each share.
+fn valuations(scores: Scores, holders: [Size]) -> List<List<Int>> {
+  count = scores.cousin_count
+  List.filled_by(
+    count,
+    judge => List.filled_by(count, holder => share(scores, holders, judge, holder).sum()),
+  )
+}
+
+fn summed_envy(values: [List<Int>]) -> Int {
+  var total = 0
+  for judge, row in values { total += row.sum(theirs => max(theirs - row[judge], 0)) }
+  total
+}
+
+// Returns each division that a swap of two lots, or of two whole shares, would make.
+fn trades(scores: Scores, holders: [Size]) -> List<List<Size>> {
+  var found = List<List<Size>>()
+  for lot, first in holders {
+    for other_lot, second in holders[..lot] {
+      var lots = copy holders, shares = copy holders
+      lots.swap(lot, other_lot)
+      for at, holder in holders {
+        if holder == first { shares[at] = second }
+        if holder == second { shares[at] = first }
+      }
+
+      found.push_unique(lots)
+      found.push_unique(shares)
+    }
+  }
+
+  found
+}
+
+fn costs_nothing(scores: Scores, before: [Size], after: [Size]) -> Bool {
+  (was, now) = (valuations(scores, before), valuations(scores, after))
+  gains = List.filled_by(was.size, cousin => now[cousin][cousin] - was[cousin][cousin])
+  if gains.any(gain => gain < 0) or gains.sum() == 0 { return false }
+  for lot, holder in after {
+    if scores.lots[lot][holder] == 0 and scores.lots[lot].sum() > 0 { return false }
+  }
+
+  summed_envy(now) <= summed_envy(was) and worst_envy(scores, after, removes_one: true) == 0
+}
+
+test "a plain model finds no free trade in any proposal" {
+  // Only a few in a hundred need one, so it takes many to meet them.
+  (cousins, lots) = each((2, 3), (3, 4), (4, 7), (6, 9))
+  scores = random_scores(each(0..150), cousins, lots)
+  holders = propose(scores)
+  expect trades(scores, holders).filter(after => costs_nothing(scores, holders, after)) == []
+  expect is_dealt_evenly(scores, holders)
+}
