@@ -26,6 +26,9 @@ None.
     choices about copies, its set and its holder.
 15. Straight after sorting, no lot stands above one with a higher total, and equal lots are in the
     order that they had.
+16. A proposal leaves no free trade. That's two cousins swapping one lot each, or their whole
+    shares, so that one gains, neither loses, the total envy doesn't rise, and the other rules for
+    proposals still hold.
 
 ## Other rules
 - Nothing is proposed until everyone has spent all hundred points.
@@ -33,6 +36,9 @@ None.
 - Rule 9 holds even where it adds envy. Among the divisions that it finds which keep that rule, the
   program prefers the one with the least envy, and then the one with the highest product of the
   shares' values. The same table always gives the same proposal.
+- The total envy adds up, for each cousin and each other share, how much more that share is worth to
+  them than their own. A swap isn't a free trade if it hands someone a lot that they gave no points
+  to while another wants it.
 - A proposal for 30 cousins and 2,000 keepsakes takes no more than about a second.
 - A lot that has no points goes to whoever has the fewest lots, and so does a keepsake that's added
   after the division.

@@ -110,6 +110,8 @@ checked as the program runs.
 - Every proposal keeps the promise, and never hands a lot to a cousin who gave it no points while
   another wants it. A proposal is refused only if there are no cousins, or someone has points left.
 - As many cousins as possible get a lot that they gave points to.
+- A proposal leaves no free trade. No two cousins can swap one lot each, or their whole shares, so
+  that one gains and neither loses, unless that would raise the total envy or break a rule above.
 - After every change, these are worked out correctly: what each share is worth to each cousin,
   whether they envy it, whether that breaks the promise, and which of its lots they value most.
 - Every pair of cousins between whom the promise is broken is found, and no other pair.

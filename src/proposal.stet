@@ -1,10 +1,12 @@
 // The program's own division. It hands over and swaps lots for as long as that gives more cousins
 // something that they want, or raises the product of what they think their own shares are worth.
 // Once no lot can be handed over in that way, the promise holds, as `settled_is_fair` shows. It
-// then eases what envy is left, by trades that keep the promise and leave no more cousins out.
+// then eases what envy is left, by trades that keep the promise and leave no more cousins out, and
+// ends by making every trade that costs nobody anything.
 import random
 import ./envy {
-  Scores, is_division, is_fair_to, keeps_promise, opinion, own_values, part, score, worth,
+  Scores, is_division, is_fair_to, keeps_promise, opinion, own_values, part, score, share_value,
+  worth,
 }
 import ./serving { is_served, serve_one_more, served_count, serves_most }
 
@@ -31,8 +33,15 @@ pub spec fn envy_felt(scores: Scores, holders: [Size], judge: Int) -> Int {
   })
 }
 
-// Of the two cousins who trade, one gains and neither loses, so nobody is newly left out. The total
-// envy doesn't rise, and the other rules for proposals still hold.
+// The total envy doesn't rise, and the other rules for proposals still hold.
+pub spec fn is_harmless(scores: Scores, before: [Size], after: [Size]) -> Bool {
+  total_envy(scores, after) <= total_envy(scores, before)
+    and keeps_promise(scores, after)
+    and wastes_nothing(scores, after)
+    and served_count(scores, after) >= served_count(scores, before)
+}
+
+// Of the two cousins who trade, one gains and neither loses, and it harms nobody else.
 pub spec fn is_free(
   scores: Scores,
   before: [Size],
@@ -45,24 +54,29 @@ pub spec fn is_free(
   first_gain >= 0
     and second_gain >= 0
     and (first_gain > 0 or second_gain > 0)
-    and total_envy(scores, after) <= total_envy(scores, before)
-    and keeps_promise(scores, after)
-    and wastes_nothing(scores, after)
+    and is_harmless(scores, before, after)
+}
+
+pub spec fn with_lots_swapped(holders: [Size], lot: Int, other_lot: Int) -> [Size] {
+  require 0 <= lot < holders.size, 0 <= other_lot < holders.size
+
+  holders.with_item_at(lot, holders[other_lot]).with_item_at(other_lot, holders[lot])
+}
+
+pub spec fn with_shares_swapped(holders: [Size], first: Size, second: Size) -> [Size] {
+  holders.map(holder => {
+    if holder == first { second } else if holder == second { first } else { holder }
+  })
 }
 
 pub spec fn is_free_lot_swap(scores: Scores, holders: [Size], lot: Int, other_lot: Int) -> Bool {
   first = holders.get(lot) else return false
   second = holders.get(other_lot) else return false
-  swapped = holders.with_item_at(lot, second).with_item_at(other_lot, first)
-  is_free(scores, holders, swapped, first, second)
+  is_free(scores, holders, with_lots_swapped(holders, lot, other_lot), first, second)
 }
 
 pub spec fn is_free_share_swap(scores: Scores, holders: [Size], first: Size, second: Size) -> Bool {
-  swapped = holders.map(holder => {
-    if holder == first { second } else if holder == second { first } else { holder }
-  })
-
-  is_free(scores, holders, swapped, first, second)
+  is_free(scores, holders, with_shares_swapped(holders, first, second), first, second)
 }
 
 // No two cousins could swap one lot each, or their whole shares, for free.
@@ -108,11 +122,20 @@ pub fn propose(scores: Scores) -> List<Size> {
     holders = ease_envy(scores, holders) else break
   }
 
-  // This comes last, since easing the envy changes who has the fewest lots.
-  spec eased = holders
-  deal_unwanted(scores, edit holders)
-  proof unwanted_lots_are_harmless(scores, eased, holders)
-  holders
+  // Each free trade raises the sum of what the cousins think their own shares are worth, so this
+  // ends.
+  loop {
+    invariant keeps_promise(scores, holders)
+      and wastes_nothing(scores, holders)
+      and serves_most(scores, holders)
+
+    // Any trade may have changed who has the fewest lots.
+    spec traded = holders
+    deal_unwanted(scores, edit holders)
+    proof unwanted_lots_are_harmless(scores, traded, holders)
+    holders =
+      free_lot_swap(scores, holders) else free_share_swap(scores, holders) else return holders
+  }
 }
 
 fn attempt(scores: Scores, seed: Int) -> List<Size> {
@@ -134,26 +157,29 @@ fn attempt(scores: Scores, seed: Int) -> List<Size> {
 fn drawbacks(scores: Scores, holders: [Size]) -> (Int, Int, F64) {
   proved require is_division(scores, holders)
   claim result.0 == scores.cousin_count - served_count(scores, holders)
+  claim result.1 == total_envy(scores, holders)
 
-  var left_out = 0, total_envy = 0, log_product = 0.0
+  var left_out = 0, all_envy = 0, log_product = 0.0
   for judge in 0..scores.cousin_count {
     invariant left_out
       == judge - range_list(0, judge).count(cousin => is_served(scores, holders, cousin))
+    invariant all_envy == range_list(0, judge).sum(cousin => envy_felt(scores, holders, cousin))
 
     var values = List.filled(scores.cousin_count, 0)
     for lot, holder in holders {
-      invariant values[judge]
-        == range_list(0, lot).sum(done => part(scores, holders, judge, judge, done))
+      invariant every cousin in 0..values.size {
+        values[cousin] == range_list(0, lot).sum(done => part(scores, holders, judge, cousin, done))
+      }
 
       values[holder] += scores.lots[lot][judge]
     }
 
     own = values[judge]
-    total_envy += values.sum(theirs => max(theirs - own, 0))
+    all_envy += values.sum(theirs => max(theirs - own, 0))
     if own == 0 { left_out += 1 } else { log_product += F64(own).ln() }
   }
 
-  (left_out, total_envy, -log_product)
+  (left_out, all_envy, -log_product)
 }
 
 // Looks for a better division in which an envious cousin takes one lot from the share that they
@@ -192,9 +218,7 @@ fn ease_envy(scores: Scores, holders: [Size]) -> List<Size>? {
 
 fn is_acceptable(scores: Scores, holders: [Size]) -> Bool {
   proved require is_division(scores, holders)
-  claim if result {
-    keeps_promise(scores, holders) and wastes_nothing(scores, holders)
-  }
+  claim result == (keeps_promise(scores, holders) and wastes_nothing(scores, holders))
 
   for lot, holder in holders {
     if scores.lots[lot][holder] == 0 and is_wanted(scores, lot) { return false }
@@ -207,6 +231,88 @@ fn is_acceptable(scores: Scores, holders: [Size]) -> Bool {
   }
 
   true
+}
+
+// Returns the division after a free swap of one lot for another, if there is one.
+fn free_lot_swap(scores: Scores, holders: [Size]) -> List<Size>? {
+  proved require is_division(scores, holders)
+  claim if result is some(swapped) {
+    is_division(scores, swapped) and is_harmless(scores, holders, swapped)
+  } else {
+    every lot in 0..holders.size {
+      every other_lot in 0..lot { not is_free_lot_swap(scores, holders, lot, other_lot) }
+    }
+  }
+
+  for lot, first in holders {
+    invariant every done in 0..lot {
+      every other_lot in 0..done { not is_free_lot_swap(scores, holders, done, other_lot) }
+    }
+
+    for other_lot in 0..lot {
+      invariant every done in 0..other_lot { not is_free_lot_swap(scores, holders, lot, done) }
+
+      second = holders[other_lot]
+      proof lot_swap_gains(scores, holders, lot, other_lot)
+      first_gain = scores.lots[other_lot][first] - scores.lots[lot][first]
+      second_gain = scores.lots[lot][second] - scores.lots[other_lot][second]
+      if first == second or not suits_both(first_gain, second_gain) { continue }
+
+      var swapped = copy holders
+      swapped.swap(lot, other_lot)
+      if does_no_harm(scores, holders, swapped) { return swapped }
+    }
+  }
+
+  none
+}
+
+// Returns the division after a free swap of two whole shares, if there is one.
+fn free_share_swap(scores: Scores, holders: [Size]) -> List<Size>? {
+  proved require is_division(scores, holders)
+  claim if result is some(swapped) {
+    is_division(scores, swapped) and is_harmless(scores, holders, swapped)
+  } else {
+    every first in 0..scores.cousin_count {
+      every second in 0..first { not is_free_share_swap(scores, holders, first, second) }
+    }
+  }
+
+  own = own_values(scores, holders)
+  for first in 0..scores.cousin_count {
+    invariant every done in 0..first {
+      every second in 0..done { not is_free_share_swap(scores, holders, done, second) }
+    }
+
+    for second in 0..first {
+      invariant every done in 0..second { not is_free_share_swap(scores, holders, first, done) }
+
+      proof share_swap_gains(scores, holders, first, second)
+      first_gain = share_value(scores, holders, first, second) - own[first]
+      second_gain = share_value(scores, holders, second, first) - own[second]
+      if not suits_both(first_gain, second_gain) { continue }
+
+      swapped: List<Size> = holders.map(holder => {
+        if holder == first { second } else if holder == second { first } else { holder }
+      })
+
+      if does_no_harm(scores, holders, swapped) { return swapped }
+    }
+  }
+
+  none
+}
+
+fn suits_both(first_gain: Int, second_gain: Int) -> Bool {
+  min(first_gain, second_gain) >= 0 and first_gain + second_gain > 0
+}
+
+fn does_no_harm(scores: Scores, before: [Size], after: [Size]) -> Bool {
+  proved require is_division(scores, before) and is_division(scores, after)
+  claim result == is_harmless(scores, before, after)
+
+  (was, now) = (drawbacks(scores, before), drawbacks(scores, after))
+  now.0 <= was.0 and now.1 <= was.1 and is_acceptable(scores, after)
 }
 
 // The two divisions differ only in lots that have no points at all.
@@ -429,4 +535,45 @@ proof fn unwanted_lots_are_harmless(scores: Scores, before: [Size], after: [Size
 proof fn same_worth(scores: Scores, before: [Size], after: [Size], judge: Int, holder: Int) {
   require agree_on_wanted(scores, before, after)
   claim worth(scores, after, judge, holder) == worth(scores, before, judge, holder)
+}
+
+// Each of the two gains the other's lot, and loses their own.
+proof fn lot_swap_gains(scores: Scores, holders: [Size], lot: Int, other_lot: Int) {
+  require 0 <= other_lot < lot < holders.size
+  claim {
+    (first, second) = (holders[lot], holders[other_lot])
+    swapped = with_lots_swapped(holders, lot, other_lot)
+    if first == second {
+      swapped == holders
+    } else {
+      worth(scores, swapped, first, first) - worth(scores, holders, first, first)
+          == score(scores, other_lot, first) - score(scores, lot, first)
+        and worth(scores, swapped, second, second) - worth(scores, holders, second, second)
+          == score(scores, lot, second) - score(scores, other_lot, second)
+    }
+  }
+
+  (first, second) = (holders[lot], holders[other_lot])
+  halfway = holders.with_item_at(lot, second)
+  handover(scores, holders, lot, second, first)
+  handover(scores, holders, lot, second, second)
+  handover(scores, halfway, other_lot, first, first)
+  handover(scores, halfway, other_lot, first, second)
+}
+
+proof fn handover(scores: Scores, holders: [Size], lot: Int, taker: Size, cousin: Int) {
+  require 0 <= lot < holders.size
+  claim {
+    after = holders.with_item_at(lot, taker)
+    worth(scores, after, cousin, cousin) - worth(scores, holders, cousin, cousin)
+      == part(scores, after, cousin, cousin, lot) - part(scores, holders, cousin, cousin, lot)
+  }
+}
+
+proof fn share_swap_gains(scores: Scores, holders: [Size], first: Size, second: Size) {
+  claim {
+    swapped = with_shares_swapped(holders, first, second)
+    worth(scores, swapped, first, first) == worth(scores, holders, first, second)
+      and worth(scores, swapped, second, second) == worth(scores, holders, second, first)
+  }
 }
