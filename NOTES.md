@@ -39,7 +39,9 @@ None.
 - The total envy adds up, for each cousin and each other share, how much more that share is worth to
   them than their own. A swap isn't a free trade if it hands someone a lot that they gave no points
   to while another wants it.
-- A proposal for 30 cousins and 2,000 keepsakes takes no more than about a second.
+- A proposal for 30 cousins and 2,000 keepsakes usually takes under a second. If they all spread
+  their points thinly over the same hundred or so, it can take 2.7 seconds, or a little over 3 on a
+  slower machine.
 - A lot that has no points goes to whoever has the fewest lots, and so does a keepsake that's added
   after the division.
 - A division stays when points, names or lots change, and is judged afresh. Only `p` replaces it,

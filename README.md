@@ -174,14 +174,16 @@ checked as the program runs.
   column, and that the file and the lists have the new order. With 30 cousins and 2,000 keepsakes,
   `m` takes under a tenth of a second on a fast disk.
 - **The search for a proposal:** that it ends, that it always gives the same answer, and that lots
-  with no points go to whoever has the fewest. It takes about half a second for 30 cousins and 2,000
-  keepsakes. It usually finds a division with no envy at all if there is one, but it can miss it.
+  with no points go to whoever has the fewest. It usually finds a division with no envy at all if
+  there is one, but it can miss it. For 30 cousins and 2,000 keepsakes it usually takes under a
+  second. If they all spread their points thinly over the same hundred or so, it can take 2.7
+  seconds, or a little over 3 on a slower machine. With 80 such cousins it has taken about ten.
 
 ## The code
 | In src/ | What it has |
 |-|-|
 | envy.stet | The promise, and who envies whom |
-| proposal.stet | The search for a division, and why it keeps the promise |
+| proposal.stet | The search for a division, and why it keeps the promise and leaves no free trade |
 | serving.stet | Giving as many cousins as possible something that they want, and why that's the most |
 | family.stet | The table and every change to it |
 | packing.stet, wording.stet | The printed lists, and the sentences about envy and sheets |
