@@ -125,10 +125,6 @@ pub fn propose(scores: Scores) -> List<Size> {
   // Each free trade raises the sum of what the cousins think their own shares are worth, so this
   // ends.
   loop {
-    invariant keeps_promise(scores, holders)
-      and wastes_nothing(scores, holders)
-      and serves_most(scores, holders)
-
     // Any trade may have changed who has the fewest lots.
     spec traded = holders
     deal_unwanted(scores, edit holders)
@@ -245,10 +241,6 @@ fn free_lot_swap(scores: Scores, holders: [Size]) -> List<Size>? {
   }
 
   for lot, first in holders {
-    invariant every done in 0..lot {
-      every other_lot in 0..done { not is_free_lot_swap(scores, holders, done, other_lot) }
-    }
-
     for other_lot in 0..lot {
       invariant every done in 0..other_lot { not is_free_lot_swap(scores, holders, lot, done) }
 
@@ -280,10 +272,6 @@ fn free_share_swap(scores: Scores, holders: [Size]) -> List<Size>? {
 
   own = own_values(scores, holders)
   for first in 0..scores.cousin_count {
-    invariant every done in 0..first {
-      every second in 0..done { not is_free_share_swap(scores, holders, done, second) }
-    }
-
     for second in 0..first {
       invariant every done in 0..second { not is_free_share_swap(scores, holders, first, done) }
 

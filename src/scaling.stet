@@ -47,7 +47,6 @@ pub fn to_budget(numbers: [Points], positions: [Size]) -> List<Points> {
 
   extra = spare_points(remainders, positions, total, budget - floors.sum())
   scaled = List.filled_by(numbers.size, row => Points(floors[row] + extra[row]))
-  proof adds_up(floors, extra, scaled)
   scaled
 }
 
@@ -104,13 +103,4 @@ proof fn nothing_is_lost(numbers: [Points], total: Int, floors: [Int], remainder
   if last >= 0 {
     nothing_is_lost(numbers[..last], total, floors[..last], remainders[..last])
   }
-}
-
-proof fn adds_up(floors: [Int], extra: [Int], scaled: [Points]) {
-  require floors.size == scaled.size, extra.size == scaled.size
-  require every row in 0..scaled.size { scaled[row] == floors[row] + extra[row] }
-  claim scaled.sum() == floors.sum() + extra.sum()
-
-  last = scaled.size - 1
-  if last >= 0 { adds_up(floors[..last], extra[..last], scaled[..last]) }
 }

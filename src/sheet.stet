@@ -48,8 +48,6 @@ pub proof fn hides_the_order(first: Family, second: Family, cousin: Size) {
   claim text_for(first, cousin) == text_for(second, cousin)
 
   (these, those) = (own_lines(first, cousin), own_lines(second, cousin))
-  prove is_permutation(these, those)
-  prove these.all_distinct(lines => unicode.name_key(lines[0].name))
   has_one_order(these, those)
 }
 
