@@ -1,5 +1,5 @@
 #!/usr/bin/env python3
-"""Ends the built program, $PROGRAM, while it has far more proposing to do than a signal leaves time
+"""Ends the built program, $PROGRAM, while it has far more work to do than a signal leaves time
 for. A simulated machine can't show this, since computing takes no time there."""
 import fcntl
 import json
@@ -14,9 +14,10 @@ import termios
 import time
 
 KEEPSAKES = 2000
+ENDINGS = [signal.SIGHUP, signal.SIGTERM, signal.SIGUSR1, signal.SIGINT, signal.SIGQUIT]
 
 
-def slow_table(cousins):
+def slow_table(cousins, holder=None):
     """Each cousin gives 5 to the first keepsake, and 1 each to a random 95 of the next 100."""
     rng = random.Random(1)
     marks = [[{"points": 0} for _ in range(cousins)] for _ in range(KEEPSAKES)]
@@ -25,7 +26,8 @@ def slow_table(cousins):
         for row in rng.sample(range(1, 101), 95):
             marks[row][cousin]["points"] = 1
 
-    lots = [{"keepsakes": [{"name": f"Photo {row}", "marks": marks[row]}]} for row in range(KEEPSAKES)]
+    keepsakes = [{"name": f"Photo {row}", "marks": marks[row]} for row in range(KEEPSAKES)]
+    lots = [{"keepsakes": [keepsake], "holder": holder} for keepsake in keepsakes]
     return json.dumps({"cousins": [f"Cousin {number}" for number in range(cousins)], "lots": lots})
 
 
@@ -94,7 +96,7 @@ take_table_with_letters("rescued-tables/1.json")
 # Just one proposal for this table outlasts the time that a signal leaves. Each u undoes the p
 # before it, so one that was acted on without its p would take Letters away.
 table = slow_table(80)
-for ending in [signal.SIGHUP, signal.SIGTERM, signal.SIGINT, signal.SIGQUIT, signal.SIGUSR1]:
+for ending in ENDINGS:
     for keys, is_deleted in [(b"p", False), (b"pu" * 30, False), (b"pu" * 30, True)]:
         program, keyboard = with_unsaved_letters(table)
         os.write(keyboard, keys)
@@ -107,3 +109,13 @@ for ending in [signal.SIGHUP, signal.SIGTERM, signal.SIGINT, signal.SIGQUIT, sig
         assert os.listdir("rescued-tables") == []
         if ending != signal.SIGHUP and not is_deleted:
             assert json.loads(printed[printed.index(b'{"cousins"'):].splitlines()[0]) == kept
+
+# Any key is slow on a divided table of this size, so one that's held down builds up a queue. These
+# change points, choose copies, give a lot and undo that, and show the lists.
+table = slow_table(80, holder=0)
+for keys, ending in zip([b"-+", b"cc", b"gu", b"lq"], ENDINGS):
+    program, keyboard = with_unsaved_letters(table)
+    os.write(keyboard, b"\x1b[H\x1b[C" + keys * 500)
+    time.sleep(0.2)
+    end_run(program, keyboard, ending)
+    take_table_with_letters("rescued-tables/1.json")
