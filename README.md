@@ -19,7 +19,8 @@ If something else has changed the file, or the table can't be saved for another 
 table goes to rescued-tables/1.json in the current folder, or 2.json if that's taken, and so on.
 That file opens like any table. There's no rescue if the program is killed outright, as by `kill -9`
 or a power cut, or if a disk or a terminal that has hung holds it up for five seconds after a
-signal.
+signal. A signal or a closed window drops an unfinished proposal and the keys behind it, and any
+other keys that the program hasn't reached within two seconds.
 
 ```
  Keepsakes                             Ada    Ben   Cleo    Dev   Goes to
@@ -164,7 +165,7 @@ checked as the program runs.
 - **The rescue:** after `q`, Ctrl-C, each kind of signal that can be caught and a real terminal
   that's closed, with a second signal on the way, with three runs at once, and with a failing disk.
   After the last save, the file is also put back, edited, emptied or deleted. The window is closed,
-  and signals are sent, in the middle of long proposals with more keys waiting.
+  and signals are sent, in the middle of long proposals and of long queues of other keys.
 - **Score sheets:** untidy ones on random tables against a plain model, each kind of refusal, and
   what the screen says. That they're alphabetical, and that a reply is scaled the same way however
   the table is ordered. Sheets with awkward and random names are sent and read straight back.

@@ -39,6 +39,9 @@ Options is cli.Cli { file as "FILE" }
 
 // How long the program has to finish after a signal such as SIGTERM.
 const time_to_stop = 5s
+
+// How much of that may go on the keys that were typed before the signal.
+const time_for_last_keys = 2s
 const retry_interval = 2s
 
 // Each of these would end the program on the spot, if it weren't caught.
@@ -48,7 +51,13 @@ const fatal_signals: List<SignalKind> = SignalKind.all.filter(
 
 // `saved_revision` is the app's revision that the file holds, or none if it's known to have lost
 // it.
-type State { app: App, file: TableFile, saved_revision: Int? = 0, save_problem: Text? = none }
+type State {
+  app: App,
+  file: TableFile,
+  saved_revision: Int? = 0,
+  save_problem: Text? = none,
+  signaled_at: MonotonicTime? = none,
+}
 
 fn State.save(edit self) {
   // A revision counts as saved only once the table that it stands for has been written.
@@ -138,12 +147,24 @@ fn print_lists(family: Family) -> u8 {
   0
 }
 
+// On a large table, the keys that are waiting could take longer than a signal leaves for the save.
+fn drop_late_keys(edit state: State) {
+  ui.intercept_keys(_ => {
+    // A signal is only noticed at a wait.
+    if state.signaled_at is none and not tasks.yield_now() { state.signaled_at = Clock.monotonic() }
+    is_late = state.signaled_at is some(at) and Clock.monotonic() - at > time_for_last_keys
+    if is_late { ui.quit() }
+    is_late
+  })
+}
+
 // Takes over the terminal, runs the view until it ends, and then puts the terminal back.
 fn run_on_screen(edit state: State) -> ui.Ending {
   // The mouse is left to the terminal, for selecting text.
   options = ui.Options { uses_mouse: false }
   (ending, received) = terminal.full_screen(time_to_stop, screen => with ScreenIo = screen.io() {
     ui.run(edit state, options, (edit draft, edit provider) => with ui.View = edit provider {
+      drop_late_keys(edit draft)
       view.show(edit draft.app)
       if draft.app.page is none { sheet_keys(edit draft.app) }
       autosave(edit draft)
