@@ -119,3 +119,15 @@ for keys, ending in zip([b"-+", b"cc", b"gu", b"lq"], ENDINGS):
     time.sleep(0.2)
     end_run(program, keyboard, ending)
     take_table_with_letters("rescued-tables/1.json")
+
+# The signal comes before the i is reached, and stops it from reading the sheet. So the u behind it
+# has nothing of its own to undo.
+os.mkdir("returned-sheets")
+with open("returned-sheets/reply.txt", "w") as file:
+    file.write("Score sheet for Cousin 0\n[5] Photo 3\n")
+
+program, keyboard = with_unsaved_letters(table)
+os.write(keyboard, b"lq" * 20 + b"iu")
+time.sleep(0.1)
+end_run(program, keyboard, signal.SIGTERM)
+take_table_with_letters("rescued-tables/1.json")
