@@ -88,8 +88,9 @@ None.
   file. The closing message names the rescue file, or says that none could be written. The exit code
   is then 1, unless a signal ended the run.
 - A signal or a closed window doesn't wait for a proposal. One that's unfinished is dropped, along
-  with the keys behind it, and the table from before it is saved or rescued. Other keys that are
-  still waiting get two seconds, and any that are left then are dropped.
+  with the keys behind it, and the table from before it is saved or rescued. The same goes for a
+  sheet that's not yet read. Other keys that are still waiting get two seconds, and any that are
+  left then are dropped.
 - A signal that comes during the last save or the rescue takes effect once that's done.
 - `o` and `i` aren't commands in the middle of a number, so `4o` is refused and not entered as 4.
 - Only UTF-8 counts as text, so a sheet in UTF-16 or an old Windows encoding can't be read.

@@ -19,8 +19,8 @@ If something else has changed the file, or the table can't be saved for another 
 table goes to rescued-tables/1.json in the current folder, or 2.json if that's taken, and so on.
 That file opens like any table. There's no rescue if the program is killed outright, as by `kill -9`
 or a power cut, or if a disk or a terminal that has hung holds it up for five seconds after a
-signal. A signal or a closed window drops an unfinished proposal and the keys behind it, and any
-other keys that the program hasn't reached within two seconds.
+signal. A signal or a closed window drops an unfinished proposal or an unread sheet, with the keys
+behind it, and any other keys that the program hasn't reached within two seconds.
 
 ```
  Keepsakes                             Ada    Ben   Cleo    Dev   Goes to
@@ -184,7 +184,7 @@ checked as the program runs.
 | In src/ | What it has |
 |-|-|
 | envy.stet | The promise, and who envies whom |
-| proposal.stet | The search for a division, and why it keeps the promise and leaves no free trade |
+| proposal.stet | The search for a division, and why it keeps the promise and the other rules |
 | serving.stet | Giving as many cousins as possible something that they want, and why that's the most |
 | family.stet | The table and every change to it |
 | packing.stet, wording.stet | The printed lists, and the sentences about envy and sheets |

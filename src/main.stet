@@ -119,7 +119,12 @@ fn send_sheets(edit app: App) {
 fn read_sheet(edit app: App) {
   cousin = app.cousin() else return app.warn("There's no sheet to read. Add a cousin first.")
   name = app.family.cousins[cousin]
-  found = sheet_files.find(name) catch e { return app.warn("Couldn't look for a sheet: {e}") }
+  found = sheet_files.find(name) catch e {
+    // As with a proposal that a signal cuts short, the keys behind it are dropped too.
+    if e.reason is :canceled { ui.quit() }
+    return app.warn("Couldn't look for a sheet: {e}")
+  }
+
   folder = sheet_files.returned_folder.display()
   match found.sheets {
     [only] => app.read_sheet(cousin, only.file, only.text)
