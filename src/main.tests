@@ -2,7 +2,8 @@
 import sockets { FakeSignals }
 import system { FakeDisk, FakeEnv, FakeLog, FakeStdin, FakeStdout }
 import unix { FakeTerminal }
-import ./samples { drawn_family }
+import ./keyboard { alt, ctrl_c, down, left, right }
+import ./samples { drawn_family, example }
 
 with Env = FakeEnv { vars: Map(), arguments: ["family.json"] },
   Fs, Disk, FileInfo, FileControl = FakeDisk.new(),
@@ -25,7 +26,7 @@ test "q quits, and the terminal is put back" {
 
 test "Ctrl-C isn't a success" {
   run_as_written()
-  Stdin.after(1s, "\x03")
+  Stdin.after(1s, ctrl_c)
   expect main() == 130
 }
 
@@ -80,7 +81,7 @@ test "however the run ends, a save that failed gets a last try, or else the tabl
   Stdin.after(1s, "AZoe\r\r")
   match each(Ending.all) {
     :quit => Stdin.after(2s, "q")
-    :interrupt => Stdin.after(2s, "\x03")
+    :interrupt => Stdin.after(2s, ctrl_c)
     :terminate => Signals.after(2s, :term)
     :hang_up => Signals.after(2s, :hup)
   }
@@ -145,8 +146,6 @@ test "it says so if the lists can't be written" {
   expect main() == 0 and Stdout.out.contains("Not written")
 }
 
-const example: [u8] = embed "../example/family.json"
-
 test "the example is ready to divide, as the README shows" {
   run_as_written()
   Fs.files["family.json"] = copy example
@@ -161,13 +160,10 @@ fn example_after(bursts: [Text]) -> Family {
   run_as_written()
   Fs.files["family.json"] = copy example
   for at, keys in bursts { Stdin.after(1s * (at + 1), keys) }
-  Stdin.after(1s * (bursts.size + 1), "\x03")
+  Stdin.after(1s * (bursts.size + 1), ctrl_c)
   expect main() == 130
   table_file.open("family.json").1
 }
-
-// A terminal sends Alt and a key as Esc and that key.
-const alt = "\x1b"
 
 test "Alt-Backspace in a name doesn't drop the name, or clear the points behind it" {
   family = example_after(["aTin ", "{alt}\x7f", "box\r"])
@@ -182,7 +178,7 @@ test "no key that's pressed with Alt changes the table, wherever it's pressed" {
 
   // It's pressed on the table, in a name or on a page. Enter would complete what it had begun.
   opening = each("", "a", "l")
-  expect example_after(["p\x1b[C{opening}", "{alt}{key}", "\r"]) == proposed
+  expect example_after(["p{right}{opening}", "{alt}{key}", "\r"]) == proposed
 }
 
 // Adds a cousin to a table while the disk is full, and quits. Returns what's left to copy from a
@@ -240,7 +236,6 @@ test "the lists warn of a cousin who's added after the division" {
 }
 
 test "one sheet warns of both points that are left and a broken promise" {
-  (left, down) = ("\x1b[D", "\x1b[B")
   sheets = sheets_after("pAEve\r\r{left.repeat(4)}{"g{down}".repeat(10)}")
   expect table_file.open("family.json").1.holders().all(holder => holder == 0)
   expect sheets.size == 7 and sheets[0].starts_with("Before you pack\n")
@@ -248,7 +243,6 @@ test "one sheet warns of both points that are left and a broken promise" {
 }
 
 test "the division and its hand swaps outlast the removal of a cousin who holds nothing" {
-  (left, down) = ("\x1b[D", "\x1b[B")
   keys = "pAEve\rFinn\r\r{down.repeat(4)}g{left}X"
   family = example_after([keys])
   expect family.cousins == ["Ada", "Ben", "Cleo", "Dev", "Finn"] and family.is_divided()

@@ -1,7 +1,19 @@
-// Tables that are drawn from a seed, for the tests of other modules.
+// Sample tables and a plain model of envy, for the tests of other modules.
 import random
+import system { FakeDisk }
 import ./envy { Points }
 import ./family { Family, Keepsake, Lot, Mark, Name }
+import ./table_file
+
+pub const example: [u8] = embed "../example/family.json"
+
+// Returns the table that a file with these contents would open as.
+pub fn table_in(contents: [u8]) -> Family {
+  with Fs, Disk, FileInfo, FileControl = FakeDisk.new() {
+    Fs.files["copy.json"] = copy contents
+    table_file.open("copy.json").1
+  }
+}
 
 // Returns a divided table of cousins C0, C1 … and keepsakes K0, K1 …, with up to three in a lot.
 // The holders are drawn too, so the promise is often broken, and some cells have a choice of copy.

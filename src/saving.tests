@@ -1,32 +1,15 @@
 // These tests run whole copies of the program on a simulated machine, to kill them and race them.
-import system { FakeDisk }
 import unix { SignalKind }
-import extra/tui
 import server/scenarios {
   HostProcess, becomes_true, main_host, power_loss, read_file, read_file_bytes, remove_file,
-  set_disk_fault, start_command, wait, write_file,
+  set_disk_fault, wait, write_file,
 }
 import ./family { Family, Name, Place }
+import ./keyboard { ctrl_c, down, left, right, up }
+import ./machine { open_table, press_until, screen_words, start_program }
 import ./main
+import ./samples { example, table_in }
 import ./table_file
-
-fn screen(app: HostProcess) -> Text {
-  var pane = tui.Pane.new(80, 24, 0)
-  _ = pane.push(app.terminal_output().bytes)
-  pane.frame(0).text()
-}
-
-// Types the keys, and waits for the screen to show the text.
-fn press(app: HostProcess, keys: Str, expected: Str) {
-  app.type_text(keys)
-  expect becomes_true(5s, () => screen(app).contains(expected))
-}
-
-fn open_table() -> HostProcess {
-  app = start_command("family.json", has_terminal: true)
-  press(app, "", "Family Albums")
-  app
-}
 
 fn is_saved(name: Str) -> Bool {
   read_file("family.json") is some(saved) and saved.contains(name)
@@ -34,9 +17,9 @@ fn is_saved(name: Str) -> Bool {
 
 test "what's on the screen outlasts a power cut" with scenarios {
   scenarios.run(main.main, autostart: false, () => {
-    press(open_table(), "AAda\r", "Added Ada")
+    press_until(start_program(), "AAda\r", "Added Ada")
     power_loss()
-    press(open_table(), "", "Ada")
+    press_until(start_program(), "", "Ada")
   })
 }
 
@@ -47,11 +30,6 @@ fn expect_saved(app: HostProcess, keys: Str, family: Family) {
   app.type_text(keys)
   expect becomes_true(1s, () => read_file("family.json") == contents)
 }
-
-const up = "\x1b[A"
-const down = "\x1b[B"
-const left = "\x1b[D"
-const right = "\x1b[C"
 
 // Makes a change by its keys and on the last table of `history`, and expects the two to agree.
 fn change<E>(
@@ -68,7 +46,7 @@ fn change<E>(
 
 test "every kind of change reaches the file at once, and so does undoing it" with scenarios {
   scenarios.run(main.main, autostart: false, () => {
-    app = open_table()
+    app = start_program()
     (album, photo) = (Place { lot: 0, at: 0 }, Place { lot: 1, at: 0 })
     var history: List<Family> = [Family.new()]
     change(app, edit history, "AAda\r", (edit family) => family.add_cousin("Ada"))
@@ -113,8 +91,8 @@ test "whatever fails during a save, the file holds the table from before or afte
     family.add_cousin("Ben")
     after = table_file.encode(family) + "\n"
 
-    app = open_table()
-    press(app, "AAda\r", "Added Ada")
+    app = start_program()
+    press_until(app, "AAda\r", "Added Ada")
     simulate(() => {
       app.type_text("Ben\r\rq")
       _ = app.wait_for_exit(1m)
@@ -127,25 +105,25 @@ test "whatever fails during a save, the file holds the table from before or afte
       or (read_file("family.json") == before and not is_promised)
 
     // Nothing that the failure left behind stops the next run from saving.
-    press(open_table(), "ACleo\r", "Added Cleo")
+    press_until(start_program(), "ACleo\r", "Added Cleo")
     expect is_saved("Ada") and is_saved("Cleo")
   })
 }
 
 test "a save that failed is tried again without another key" with scenarios {
   scenarios.run(main.main, autostart: false, () => {
-    app = open_table()
+    app = start_program()
     set_disk_fault(:full)
-    press(app, "AAda\r\r", "Not saved")
+    press_until(app, "AAda\r\r", "Not saved")
     set_disk_fault(:ok)
-    expect becomes_true(5s, () => is_saved("Ada") and not screen(app).contains("Not saved"))
+    expect becomes_true(5s, () => is_saved("Ada") and not screen_words(app).contains("Not saved"))
   })
 }
 
 test "of two runs that change one file at once, one saves and the other says that it hasn't"
     with scenarios {
   scenarios.run(main.main, autostart: false, () => {
-    (first, second) = (open_table(), open_table())
+    (first, second) = (start_program(), start_program())
     first.type_text("AAda\r\rq")
     second.type_text("ABen\r\rq")
     codes = (first.wait_for_exit(10s), second.wait_for_exit(10s))
@@ -158,25 +136,15 @@ test "of two runs that change one file at once, one saves and the other says tha
   })
 }
 
-const example: [u8] = embed "../example/family.json"
-
 // What the file holds once something else has added a blank line to it.
 fn touched_example() -> List<u8> { concat([example, "\n"]) }
 
 // Opens the example, has something else touch it, and adds a keepsake, which can't be saved.
 fn with_unsaved(keepsake: Str) -> HostProcess {
-  write_file("family.json", example)
-  app = open_table()
+  app = open_table(example)
   write_file("family.json", touched_example())
-  press(app, "a{keepsake}\r\r", "Not saved")
+  press_until(app, "a{keepsake}\r\r", "Not saved")
   app
-}
-
-fn table_in(contents: [u8]) -> Family {
-  with Fs, Disk, FileInfo, FileControl = FakeDisk.new() {
-    Fs.files["copy.json"] = copy contents
-    table_file.open("copy.json").1
-  }
 }
 
 fn example_with(keepsake: Name) -> Family {
@@ -190,7 +158,7 @@ fn rescued(number: Int) -> Family? { table_in(try read_file("rescued-tables/{num
 test "changes that can't be saved outlast a closed window, and the next rescue" with scenarios {
   scenarios.run(main.main, autostart: false, () => {
     first = with_unsaved("Letters")
-    expect screen(first).contains("rescued-tables")
+    expect screen_words(first).contains("rescued-tables")
     first.signal(:hup)
     _ = first.wait_for_exit(10s)
     expect read_file_bytes("family.json") == touched_example()
@@ -237,7 +205,7 @@ const fatal_signals: List<SignalKind> = [
 ]
 
 fn endings() -> List<Ending> {
-  var all: List<Ending> = [:keys("q"), :keys("\x03"), :closed_window]
+  var all: List<Ending> = [:keys("q"), :keys(ctrl_c), :closed_window]
   for kind in fatal_signals { all.push(:signal(kind)) }
   all
 }
@@ -292,8 +260,7 @@ test "however a run ends, its changes are in a new file, and no file is replaced
 
 test "quitting rescues a saved table if an older copy has been put back" with scenarios {
   scenarios.run(main.main, autostart: false, () => {
-    write_file("family.json", example)
-    app = open_table()
+    app = open_table(example)
     expect_saved(app, "aLetters\r\r", example_with("Letters"))
     write_file("family.json", example)
     app.type_text("q")
@@ -320,8 +287,7 @@ test "whatever becomes of the file, and however the run ends, the table is on th
     with scenarios {
   (ending, kind, is_undone) = (each(endings()[..7]), each(0..5), each(false, true))
   scenarios.run(main.main, autostart: false, () => {
-    write_file("family.json", example)
-    app = open_table()
+    app = open_table(example)
     var family = example_with("Letters")
     expect_saved(app, "aLetters\r\r", family)
     if is_undone {
@@ -351,9 +317,8 @@ test "whatever becomes of the file, and however the run ends, the table is on th
 test "whatever becomes of the file, a run that has changed nothing writes nothing" with scenarios {
   (ending, meddled) = (each(endings()[..7]), each(meddlings(example)))
   scenarios.run(main.main, autostart: false, () => {
-    write_file("family.json", example)
-    app = open_table()
-    press(app, "{down}{right}", "Ben values Wedding portrait")
+    app = open_table(example)
+    press_until(app, "{down}{right}", "Ben values Wedding portrait")
     meddle(meddled)
     _ = end_run(app, ending)
     expect app.wait_for_exit(10s) == usual_code(ending)
@@ -363,8 +328,7 @@ test "whatever becomes of the file, a run that has changed nothing writes nothin
 
 test "a table that's still in its file needs nothing more from a failing disk" with scenarios {
   scenarios.run(main.main, autostart: false, () => {
-    write_file("family.json", example)
-    app = open_table()
+    app = open_table(example)
     expect_saved(app, "aLetters\r\r", example_with("Letters"))
     main_host().edit_disk(disk => disk.syncs_before_failure = 0)
     app.type_text("q")

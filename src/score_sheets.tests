@@ -1,57 +1,22 @@
 // These tests send score sheets through whole copies of the program, on a simulated machine.
-import system { FakeDisk }
-import extra/tui
 import server/scenarios {
-  HostProcess, read_file, read_file_bytes, set_disk_fault, start_command, wait, write_file,
+  HostProcess, read_file, read_file_bytes, set_disk_fault, wait, write_file,
 }
-import ./family { Family, gets_copy }
+import ./family { gets_copy }
+import ./keyboard { alt, delete, down, home, left, right, up }
+import ./machine { file_text, open_table, press, saved_table, start_program }
 import ./main
-import ./table_file
-
-const up = "\x1b[A"
-const down = "\x1b[B"
-const left = "\x1b[D"
-const home = "\x1b[H"
-const right = "\x1b[C"
-const delete = "\x1b[3~"
-const alt = "\x1b"
-const example: [u8] = embed "../example/family.json"
-
-// Types the keys, and returns the words on the screen, with a space between each.
-fn press(app: HostProcess, keys: Str) -> Text {
-  app.type_text(keys)
-  wait(1s)
-  var pane = tui.Pane.new(80, 24, 0)
-  _ = pane.push(app.terminal_output().bytes)
-  pane.frame(0).text().words().list().join(" ")
-}
-
-fn open_table() -> HostProcess {
-  app = start_command("family.json", has_terminal: true)
-  expect press(app, "").contains("Family Albums")
-  app
-}
+import ./samples { example }
 
 fn proposed_example() -> HostProcess {
-  write_file("family.json", example)
-  app = open_table()
+  app = open_table(example)
   expect press(app, "p").contains("the program's proposal")
   app
 }
 
-fn contents(path: Str) -> Text { read_file(path) else panic("there's no {path}") }
-
-fn saved() -> Family {
-  text = contents("family.json")
-  with Fs, Disk, FileInfo, FileControl = FakeDisk.new() {
-    Fs.files["copy.json"] = text.into_bytes()
-    table_file.open("copy.json").1
-  }
-}
-
 // Returns the example's four sheets.
 fn sent(folder: Int) -> List<Text> {
-  ["1-Ada", "2-Ben", "3-Cleo", "4-Dev"].map(name => contents("score-sheets/{folder}/{name}.txt"))
+  ["1-Ada", "2-Ben", "3-Cleo", "4-Dev"].map(name => file_text("score-sheets/{folder}/{name}.txt"))
 }
 
 test "Ben's sheet has his own points, and nothing that the others do shows in it" with scenarios {
@@ -69,25 +34,24 @@ test "Ben's sheet has his own points, and nothing that the others do shows in it
       ]
 
     _ = press(app, "{delete}{right}{right}c{left}{down.repeat(4)}g")
-    expect saved().lots[3].holder == 1
+    expect saved_table().lots[3].holder == 1
     expect press(app, "o").contains("score-sheets/2.")
     second = sent(2)
     expect second[0].contains("[ ] Wedding album") and second[2].contains("[30 no copy] Wedding")
     expect second[1] == first[1] and sent(1) == first
 
-    before = contents("family.json")
+    before = file_text("family.json")
     write_file("returned-sheets/2-Ben.txt", second[1])
     expect press(app, "i").contains("Read Ben's sheet from 2-Ben.txt, which changes nothing.")
-    expect contents("family.json") == before
+    expect file_text("family.json") == before
   })
 }
 
 test "sheets are alphabetical, with each set where its first keepsake belongs" with scenarios {
   scenarios.run(main.main, autostart: false, () => {
-    write_file("family.json", example)
-    app = open_table()
+    app = open_table(example)
     _ = press(app, "adiary\r\r{home}{down.repeat(6)}t{up}to")
-    before = saved()
+    before = saved_table()
     for cousin, sheet in sent(1) {
       lines = sheet.lines().filter(line => line.starts_with("["))
       expect lines.map(line => line.cut_text("] ").1 else "") == [
@@ -107,7 +71,7 @@ test "sheets are alphabetical, with each set where its first keepsake belongs" w
       write_file("returned-sheets/{cousin}", sheet)
       expect press(app, "i")
         .contains("{before.cousins[cousin]}'s sheet from {cousin}, which changes")
-      expect saved() == before
+      expect saved_table() == before
       _ = press(app, right)
     }
   })
@@ -116,7 +80,7 @@ test "sheets are alphabetical, with each set where its first keepsake belongs" w
 test "there are no sheets without both cousins and keepsakes" with scenarios {
   keys = each("", "AAda\r\r", "aAlbum\r\r")
   scenarios.run(main.main, autostart: false, () => {
-    app = open_table()
+    app = start_program()
     expect press(app, "{keys}o").contains("There are no sheets to write.")
     expect press(app, "ABen\r\raPhoto\r\ro").contains("score-sheets/1.")
   })
@@ -126,9 +90,9 @@ test "an o in a number, in a name, on a page or with Alt writes no sheets" with 
   keys = each("4o\r", "ao", "?o", "lo", "{alt}o")
   scenarios.run(main.main, autostart: false, () => {
     app = proposed_example()
-    before = saved()
+    before = saved_table()
     _ = press(app, keys)
-    expect read_file("score-sheets/1/1-Ada.txt") is none and saved() == before
+    expect read_file("score-sheets/1/1-Ada.txt") is none and saved_table() == before
   })
 }
 
@@ -138,14 +102,14 @@ test "it says so if the sheets can't be written" with scenarios {
     app = proposed_example()
     if is_full { set_disk_fault(:full) } else { write_file("score-sheets", "shopping list") }
     expect press(app, "o").contains(`Couldn't write the sheets: "score-sheets`)
-    if not is_full { expect contents("score-sheets") == "shopping list" }
+    if not is_full { expect file_text("score-sheets") == "shopping list" }
   })
 }
 
 test "runs that send at once each get a folder of their own" with scenarios {
   scenarios.run(main.main, autostart: false, () => {
     write_file("family.json", example)
-    apps = [open_table(), open_table(), open_table()]
+    apps = [start_program(), start_program(), start_program()]
     set_disk_fault(:slow(100ms))
     for app in apps { app.type_text("o") }
     wait(10s)
@@ -156,10 +120,10 @@ test "runs that send at once each get a folder of their own" with scenarios {
   })
 }
 
-fn points(cousin: Size) -> List<Int> { saved().column(cousin).map(mark => Int(mark.points)) }
+fn points(cousin: Size) -> List<Int> { saved_table().column(cousin).map(mark => Int(mark.points)) }
 
 fn copies(cousin: Size) -> List<Text> {
-  saved().lots.flat_map(lot => {
+  saved_table().lots.flat_map(lot => {
     lot.keepsakes.filter(each => gets_copy(lot, each, cousin)).map(each => Text(each.name))
   })
 }
@@ -167,7 +131,7 @@ fn copies(cousin: Size) -> List<Text> {
 test "Dev's numbers are scaled, and the first on his sheet gets the odd point" with scenarios {
   scenarios.run(main.main, autostart: false, () => {
     app = proposed_example()
-    before = saved()
+    before = saved_table()
     write_file(
       "returned-sheets/dev",
       """
@@ -188,7 +152,8 @@ test "Dev's numbers are scaled, and the first on his sheet gets the odd point" w
     screen = press(app, "{right.repeat(3)}i")
     expect screen.contains("Read Dev's sheet from dev. Its numbers came to 6, and were scaled")
     expect not screen.contains("Left out") and screen.contains("to Dev 0 0 33 [67]")
-    expect points(3) == [0, 0, 0, 33, 33, 0, 0, 0, 34, 0] and saved().holders() == before.holders()
+    expect points(3) == [0, 0, 0, 33, 33, 0, 0, 0, 34, 0]
+      and saved_table().holders() == before.holders()
     expect copies(3) == ["Unknown man with a bicycle"]
   })
 }
@@ -197,7 +162,7 @@ test "Ben's short reply breaks the promise, until one u undoes it" with scenario
   scenarios.run(main.main, autostart: false, () => {
     app = proposed_example()
     _ = press(app, "{right}{down.repeat(4)}c")
-    before = saved()
+    before = saved_table()
     lines = [
       "\u{feff}score sheet for BEN",
       "[50] farm photographs",
@@ -216,7 +181,7 @@ test "Ben's short reply breaks the promise, until one u undoes it" with scenario
     expect screen.contains("Promise broken: Ben envies Dev, 100 points to 0")
     expect points(1) == [0, 0, 0, 0, 50, 20, 0, 0, 30, 0]
     expect copies(1) == ["Seaside album, 1961", "Christmas slides"]
-    expect press(app, "u").contains("Promise kept") and saved() == before
+    expect press(app, "u").contains("Promise kept") and saved_table() == before
   })
 }
 
@@ -253,18 +218,20 @@ test "a line that doesn't fit refuses the whole sheet, and is pointed out" with 
 
   scenarios.run(main.main, autostart: false, () => {
     app = proposed_example()
-    before = saved()
+    before = saved_table()
     write_file("returned-sheets/ada.txt", "Score sheet for Ada\n[60] Farm photographs\n{line}\n")
-    expect press(app, "i").contains("Refused ada.txt, line 3: {problem}") and saved() == before
+    expect press(app, "i").contains("Refused ada.txt, line 3: {problem}")
+      and saved_table() == before
   })
 }
 
 test "empty brackets excuse an unknown name, but don't fill in a sheet" with scenarios {
   scenarios.run(main.main, autostart: false, () => {
     app = proposed_example()
-    before = saved()
+    before = saved_table()
     write_file("returned-sheets/ada.txt", "Score sheet for Ada\n[ ] Farm photographs\n[ ] Letters")
-    expect press(app, "i").contains("Refused ada.txt: it's not filled in") and saved() == before
+    expect press(app, "i").contains("Refused ada.txt: it's not filled in")
+      and saved_table() == before
 
     write_file("returned-sheets/ada.txt", "Score sheet for Ada\n[60] Farm photographs\n[ ] Letters")
     expect press(app, "i").contains("came to 60") and points(0) == [0, 0, 0, 0, 100, 0, 0, 0, 0, 0]
@@ -281,11 +248,11 @@ test "a number or a remark beside the brackets refuses the sheet" with scenarios
 
   scenarios.run(main.main, autostart: false, () => {
     app = proposed_example()
-    before = saved()
+    before = saved_table()
     write_file("returned-sheets/ada.txt", "Score sheet for Ada\n{lines}\n")
     screen = press(app, "i")
     expect screen.contains("Refused ada.txt, line {number}: Farm photographs ")
-      and saved() == before
+      and saved_table() == before
     expect screen.contains("Numbers go inside the brackets")
   })
 }
@@ -307,7 +274,7 @@ test "an unknown name is still skipped if it holds no keepsake that's left out" 
 test "a sheet is read only if its cousin has just one, and no file is touched" with scenarios {
   scenarios.run(main.main, autostart: false, () => {
     app = proposed_example()
-    before = saved()
+    before = saved_table()
     expect press(app, "i").contains("There's no sheet for Ada in returned-sheets. s swap")
 
     files: List<(Text, List<u8>)> = [
@@ -318,7 +285,8 @@ test "a sheet is read only if its cousin has just one, and no file is touched" w
     ]
 
     for (name, bytes) in files { write_file("returned-sheets/{name}", bytes) }
-    expect press(app, "i").contains("none was read: first.txt; second.txt.") and saved() == before
+    expect press(app, "i").contains("none was read: first.txt; second.txt.")
+      and saved_table() == before
     expect press(app, "{right}i").contains("Read Ben's sheet from third.txt.")
       and points(1)[8] == 100
     expect press(app, "{right}i")
@@ -330,7 +298,7 @@ test "a sheet is read only if its cousin has just one, and no file is touched" w
 test "it says so if there's no cousin to read for, or the folder can't be read" with scenarios {
   scenarios.run(main.main, autostart: false, () => {
     write_file("returned-sheets", "shopping list")
-    app = open_table()
+    app = start_program()
     expect press(app, "i").contains("Add a cousin first.")
     expect press(app, "AAda\r\ri").contains(`Couldn't look for a sheet: "returned-sheets`)
   })
@@ -340,31 +308,31 @@ test "an i in a number, in a name, on a page or with Alt reads no sheet" with sc
   keys = each("2i\r", "ai", "?i", "li", "{alt}i")
   scenarios.run(main.main, autostart: false, () => {
     app = proposed_example()
-    before = saved()
+    before = saved_table()
     write_file("returned-sheets/ada.txt", "Score sheet for Ada\n[60] Farm photographs")
     _ = press(app, keys)
-    expect saved() == before
+    expect saved_table() == before
   })
 }
 
 test "names that look like paths or like parts of a sheet go out and come back" with scenarios {
   scenarios.run(main.main, autostart: false, () => {
-    app = open_table()
+    app = start_program()
     _ = press(app, "A../Zoë\rA/B\rA_B\r\ra[1] # copy\r# 2\rScore sheet for A/B\r\r")
     for keys in ["100{left}", "{home}60\r40{left}", "{home}1\r2\r97c"] { _ = press(app, keys) }
-    before = saved()
+    before = saved_table()
     expect [0, 1, 2].all(cousin => before.points_left(cousin) == 0)
 
     _ = press(app, "o")
     files = ["1-.._Zoë.txt", "2-A_B.txt", "3-A_B.txt"]
     for file in files {
-      write_file("returned-sheets/{file}", contents("score-sheets/1/{file}"))
+      write_file("returned-sheets/{file}", file_text("score-sheets/1/{file}"))
     }
 
     for cousin, file in files {
       expect press(app, "i")
         .contains("{before.cousins[cousin]}'s sheet from {file}, which changes nothing")
-      expect saved() == before
+      expect saved_table() == before
       _ = press(app, right)
     }
   })

@@ -1,17 +1,9 @@
 // These tests sort the table in whole copies of the program, on a simulated machine.
-import system { FakeDisk }
-import extra/tui
-import server/scenarios { HostProcess, read_file, start_command, wait, write_file }
-import ./family { Family }
+import server/scenarios { HostProcess, write_file }
+import ./keyboard { alt, end, escape, home, left, right }
+import ./machine { file_text, open_table, press, saved_table, start_program }
 import ./main
-import ./table_file
-
-const left = "\x1b[D"
-const right = "\x1b[C"
-const home = "\x1b[H"
-const end = "\x1b[F"
-const escape = "\x1b"
-const example: [u8] = embed "../example/family.json"
+import ./samples { example }
 
 const small_table = `
   {"cousins": ["Ada", "Ben"], "lots": [
@@ -24,36 +16,6 @@ const small_table = `
     {"keepsakes": [{"name": "Tintype", "marks": [{"points": 15}, {"points": 50}]}]}]}
   `
 
-// Types the keys, and returns the words on the screen, with a space between each.
-fn press(app: HostProcess, keys: Str) -> Text {
-  app.type_text(keys)
-  wait(1s)
-  var pane = tui.Pane.new(80, 24, 0)
-  _ = pane.push(app.terminal_output().bytes)
-  pane.frame(0).text().words().list().join(" ")
-}
-
-fn open_table(contents: [u8]) -> HostProcess {
-  write_file("family.json", contents)
-  reopen_table()
-}
-
-fn reopen_table() -> HostProcess {
-  app = start_command("family.json", has_terminal: true)
-  expect press(app, "").contains("Family Albums")
-  app
-}
-
-fn contents(path: Str) -> Text { read_file(path) else panic("there's no {path}") }
-
-fn saved() -> Family {
-  text = contents("family.json")
-  with Fs, Disk, FileInfo, FileControl = FakeDisk.new() {
-    Fs.files["copy.json"] = text.into_bytes()
-    table_file.open("copy.json").1
-  }
-}
-
 // Returns the part of the screen that says what each share is worth.
 fn shares(screen: Str) -> Text {
   rest = screen.cut_text("Each share's worth").1 else panic("no shares in {screen}")
@@ -64,19 +26,21 @@ test "in the example, m moves just two rows, and one u puts them back" with scen
   scenarios.run(main.main, autostart: false, () => {
     app = open_table(example)
     before = press(app, "p{end}{right}{right}")
-    proposed = saved()
+    proposed = saved_table()
     var lots = copy proposed.lots
     expect lots[6].keepsakes[0].name == "School photographs"
     lots.swap(6, 7)
 
     after = press(app, "m")
     expect after.contains("The most wanted are now first.") and shares(after) == shares(before)
-    expect saved().lots == lots
+    expect saved_table().lots == lots
     expect press(app, escape)
       .contains("Wedding album, 1952 goes to Ada. Cleo values its set at 50.")
 
-    expect press(app, "m").contains("already in that order") and saved().lots == lots
-    expect press(app, "u").contains("Undone.") and saved() == proposed and proposed.is_divided()
+    expect press(app, "m").contains("already in that order") and saved_table().lots == lots
+    expect press(app, "u").contains("Undone.")
+      and saved_table() == proposed
+      and proposed.is_divided()
   })
 }
 
@@ -84,8 +48,8 @@ test "the sorted order is still there when the file is opened again" with scenar
   scenarios.run(main.main, autostart: false, () => {
     app = open_table(small_table)
     app.type_text("mq")
-    expect app.wait_for_exit(10s) == 0 and not saved().is_divided()
-    expect press(reopen_table(), "").contains(
+    expect app.wait_for_exit(10s) == 0 and not saved_table().is_divided()
+    expect press(start_program(), "").contains(
       "┌ Volume 1 20 10 └ Volume 2 5 30 Tintype 15 50 Portrait 50 10 Letters 10 · Slides · ·"
     )
   })
@@ -95,7 +59,7 @@ test "sorting changes no sheet, and one from before still reads true" with scena
   scenarios.run(main.main, autostart: false, () => {
     app = open_table(small_table)
     expect press(app, "omo").contains("score-sheets/2.")
-    expect contents("score-sheets/2/1-Ada.txt").lines().filter(line => line.starts_with("[")) == [
+    expect file_text("score-sheets/2/1-Ada.txt").lines().filter(line => line.starts_with("[")) == [
       "[10] Letters",
       "[50] Portrait",
       "[ ] Slides",
@@ -104,9 +68,9 @@ test "sorting changes no sheet, and one from before still reads true" with scena
       "[5] Volume 2",
     ]
 
-    sorted = saved()
-    write_file("returned-sheets/ada.txt", contents("score-sheets/1/1-Ada.txt"))
-    expect press(app, "i").contains("which changes nothing") and saved() == sorted
+    sorted = saved_table()
+    write_file("returned-sheets/ada.txt", file_text("score-sheets/1/1-Ada.txt"))
+    expect press(app, "i").contains("which changes nothing") and saved_table() == sorted
   })
 }
 
@@ -122,14 +86,14 @@ test "Ben's sheet is in the same order, whatever Ada wants and however it's sort
   scenarios.run(main.main, autostart: false, () => {
     app = scored_by_ada([10, 0, 60, 30])
     expect press(app, "omo").contains("Portrait 60 · Tintype 30 · Letters 10 · Slides · ·")
-    sheet = contents("score-sheets/2/2-Ben.txt")
+    sheet = file_text("score-sheets/2/2-Ben.txt")
     expect sheet.lines().filter(line => line.starts_with("["))
       == ["[ ] Letters", "[ ] Portrait", "[ ] Slides", "[ ] Tintype"]
 
     // The third comes from a file that's already sorted.
-    _ = press(reopen_table(), "o")
+    _ = press(start_program(), "o")
     _ = press(scored_by_ada([60, 30, 0, 10]), "mo")
-    for folder in 1..=4 { expect contents("score-sheets/{folder}/2-Ben.txt") == sheet }
+    for folder in 1..=4 { expect file_text("score-sheets/{folder}/2-Ben.txt") == sheet }
   })
 }
 
@@ -144,9 +108,9 @@ test "Ben's spare point goes to the first on his sheet, and not to Ada's favorit
 }
 
 test "m doesn't sort from a name or a page, or with Alt" with scenarios {
-  keys = each("am", "?m", "{escape}m")
+  keys = each("am", "?m", "{alt}m")
   scenarios.run(main.main, autostart: false, () => {
     _ = press(open_table(small_table), keys)
-    expect contents("family.json") == small_table
+    expect file_text("family.json") == small_table
   })
 }

@@ -1,14 +1,7 @@
 // A Session runs the view with no terminal.
 import ./family { Family, Name, Place }
+import ./keyboard { down, end, escape, home, left, right, up }
 import ./samples { drawn_family, envy_sentences, share }
-
-const up = "\x1b[A"
-const down = "\x1b[B"
-const right = "\x1b[C"
-const left = "\x1b[D"
-const home = "\x1b[H"
-const end = "\x1b[F"
-const escape = "\x1b"
 
 type Terminal { state: App, session: ui.Session }
 

@@ -1,0 +1,13 @@
+// What a terminal sends for the keys that aren't characters, for the tests of other modules.
+pub const up = "\x1b[A"
+pub const down = "\x1b[B"
+pub const right = "\x1b[C"
+pub const left = "\x1b[D"
+pub const home = "\x1b[H"
+pub const end = "\x1b[F"
+pub const delete = "\x1b[3~"
+pub const escape = "\x1b"
+pub const ctrl_c = "\x03"
+
+// A terminal sends Alt and a key as Esc and that key.
+pub const alt = "\x1b"
