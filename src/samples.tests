@@ -83,3 +83,17 @@ pub fn envy_sentences(family: Family, breaks_promise: Bool) -> List<Text> {
 
   sentences
 }
+
+// A plain model, from the spec's words, which calls none of the program's code.
+pub fn is_promise_broken(family: Family) -> Bool {
+  for judge in 0..family.cousins.size {
+    var shares = List.filled(family.cousins.size, List<Int>())
+    for lot in family.lots {
+      shares[lot.holder else return false].push(lot.keepsakes.sum(each => each.marks[judge].points))
+    }
+
+    if shares.any(share => share.sum() - (share.max() else 0) > shares[judge].sum()) { return true }
+  }
+
+  false
+}

@@ -1,30 +1,7 @@
-// A Session runs the view with no terminal.
+import ./fake_screen { Terminal, expect_true_figures, showing, with_names }
 import ./family { Family, Name, Place }
 import ./keyboard { down, end, escape, home, left, right, up }
-import ./samples { drawn_family, envy_sentences, share }
-
-type Terminal { state: App, session: ui.Session }
-
-fn Terminal.new(columns: Int = 80, rows: Int = 24) -> Terminal {
-  Terminal { state: App.new(Family.new()), session: ui.Session.new((columns, rows)) }
-}
-
-fn Terminal.frame(edit self) -> tui.Frame {
-  @session.render((edit provider) => with ui.View = edit provider { show(edit @state) })
-}
-
-// Types the keys, and returns the screen with each run of spaces made into one.
-fn Terminal.press(edit self, keys: Str) -> Text {
-  @session.send_keys(keys)
-  @frame().text().lines().map(line => line.words().list().join(" ")).join("\n")
-}
-
-// Two cousins and four keepsakes, with the cursor at the top left.
-fn with_names() -> Terminal {
-  var terminal = Terminal.new()
-  _ = terminal.press("AAda\rBen\r\raAlbum\rPortrait\rLocket\rPhoto\r\r{home}{left}")
-  terminal
-}
+import ./samples { drawn_family, envy_sentences, is_promise_broken }
 
 test "names that are typed become columns and rows" {
   var terminal = with_names()
@@ -218,20 +195,6 @@ test "a swap needs a division, and two different holders" {
   expect terminal.press("s{down}{down}s").contains("Nothing was swapped")
 }
 
-// A plain model, from the spec's words, which calls none of the program's code.
-fn is_promise_broken(family: Family) -> Bool {
-  for judge in 0..family.cousins.size {
-    var shares = List.filled(family.cousins.size, List<Int>())
-    for lot in family.lots {
-      shares[lot.holder else return false].push(lot.keepsakes.sum(each => each.marks[judge].points))
-    }
-
-    if shares.any(share => share.sum() - (share.max() else 0) > shares[judge].sum()) { return true }
-  }
-
-  false
-}
-
 type Keys = List<u8> where it.size <= 60
 
 test "whatever is pressed, the screen says that the promise is broken just when it is" (
@@ -330,10 +293,6 @@ test "names that are cut short in the table are spelled out below it" {
   expect terminal.press("X{right}").contains("Adalheid-Marguerite values Portrait at 20.")
 }
 
-fn showing(take family: Family, columns: Int = 80, rows: Int = 24) -> Terminal {
-  Terminal { state: App.new(family), session: ui.Session.new((columns, rows)) }
-}
-
 type CousinCount = Int where 1 <= it <= 14
 type LotCount = Int where 1 <= it <= 20
 
@@ -371,88 +330,6 @@ test "on any table, the lists on the screen are those that are printed" (
   page = terminal.state.page else panic("it's open")
   expect page.paragraphs.join("\n") + "\n"
     == packing.printout(terminal.state.family).replace("\x0c", "\n\n")
-}
-
-// Returns the cousins whose columns a heading shows. They're named C0, C1 and so on.
-fn heading_cousins(line: Str) -> List<Size> {
-  words = line.replace("‹", " ").replace("›", " ")
-  words.words().filter_map(word => Size.of(try (try word.strip_prefix("C")).to_int()))
-}
-
-// Returns what the row for one cousin's view of the shares should say.
-fn shares_row(family: Family, judge: Size, shown: [Size]) -> Text {
-  own = share(family, judge, judge).sum(each => each.0)
-  var row = "to C{judge}", signs = ""
-  for holder in 0..family.cousins.size {
-    points = share(family, judge, holder).map(each => each.0)
-    theirs = points.sum()
-    sign = if theirs - (points.max() else 0) > own { "!" } else if theirs > own { "*" } else { "" }
-    signs.add(sign)
-    if shown.has(holder) {
-      row.add(if holder == judge { " [{own}]" } else { " {theirs}{sign}" })
-    }
-  }
-
-  // The remark covers the shares that are scrolled out of sight too.
-  row + if signs.has('!') { " unfair" } else if signs.has('*') { " envious" } else { " no envy" }
-}
-
-// Returns what each keepsake's row should say.
-fn keepsake_rows(family: Family, shown: [Size]) -> List<Text> {
-  var rows = List<Text>()
-  for lot in family.lots {
-    holder = lot.holder else panic("it's divided")
-    for at, keepsake in lot.keepsakes {
-      last = lot.keepsakes.size - 1
-      tie = if last == 0 { "" } else if at == 0 { "┌ " } else if at == last { "└ " } else { "│ " }
-      cells = shown.map(cousin => {
-        mark = keepsake.marks[cousin]
-        number = if mark.points == 0 { "·" } else { "{mark.points}" }
-        if cousin == holder { return "[{number}]" }
-        if mark.wants_copy else (mark.points > 0) { "{number}c" } else { number }
-      })
-
-      rows.push("{tie}{keepsake.name} {cells.join(" ")} C{holder}")
-    }
-  }
-
-  rows
-}
-
-// Checks every figure on the screen against the names beside it and above it.
-fn expect_true_figures(edit terminal: Terminal) {
-  lines = terminal.press("").lines().map(line => Text(line))
-  family = terminal.state.family
-  shown = heading_cousins(lines[1])
-  expect shown.has(terminal.state.column)
-
-  totals = lines.find_where(line => line.starts_with("Points left")) else panic("no totals")
-  rows = keepsake_rows(family, shown)
-  first = rows.find(lines[2]) else panic("no keepsake has the row {lines[2]}")
-  count = totals - 2
-  expect lines[2..totals] == rows[first..first + count]
-  expect first <= terminal.state.row < first + count
-  expect count == rows.size
-    or lines[1].starts_with("Keepsakes {first + 1}-{first + count} of {rows.size} ")
-
-  unspent = shown.map(cousin => {
-    "{100 - family.lots.sum(lot => lot.keepsakes.sum(each => Int(each.marks[cousin].points)))}"
-  })
-
-  expect lines[totals] == "Points left to spend {unspent.join(" ")}"
-
-  heading = lines[totals + 2]
-  expect heading_cousins(heading) == shown
-  below = lines[totals + 3..]
-  views = below[..below.find_where(line => not line.starts_with("to C")) else below.size]
-  judges = views.map(line => heading_cousins(line)[0])
-  expect views == judges.map(judge => shares_row(family, judge, shown))
-  expect judges.has(terminal.state.column)
-  expect judges == List.filled_by(judges.size, at => Size(judges[0] + at))
-  expect judges.size == family.cousins.size
-    or heading.starts_with(
-      "Shares, views {judges[0] + 1}-{judges[0] + judges.size} of {family.cousins.size} "
-    )
 }
 
 type Width = Int where 50 <= it <= 130
