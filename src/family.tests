@@ -207,8 +207,8 @@ test "a table with no cousins, or no keepsakes, is already sorted" {
   expect family == before
 }
 
-// A plain model, from the ticket's words: for each total from the highest down, the lots that have
-// it, in the order that they had.
+// A plain model of sorting: for each total from the highest down, the lots that have it, in the
+// order that they had.
 fn most_wanted_first(family: Family) -> List<Lot> {
   var totals = List.filled(family.lots.size, 0), lots = List<Lot>()
   for place in family.places() {

@@ -188,8 +188,8 @@ fn sparse_scores(seed: Int, cousin_count: Size, lot_count: Size) -> Scores {
   scores_of(cousins)
 }
 
-// A plain model, from the ticket's words. It lists each group of cousins, as bits, who can all have
-// a lot that they gave points to, and returns the size of the largest.
+// A plain model, which calls none of the program's code. It lists each group of cousins, as bits,
+// who can all have a lot that they gave points to, and returns the size of the largest.
 fn most_that_can_be_served(scores: Scores) -> Int {
   var groups = Set.of([0])
   for points in scores.lots {
@@ -212,7 +212,8 @@ test "in families of twelve, no division gives more cousins something that they 
   expect worst_envy(scores, holders, removes_one: true) == 0
 }
 
-// A plain model, from the ticket's words: what each cousin thinks of each share.
+// This begins a plain model of a free trade, as NOTES.md defines one. It returns what each cousin
+// thinks of each share.
 fn valuations(scores: Scores, holders: [Size]) -> List<List<Int>> {
   count = scores.cousin_count
   List.filled_by(

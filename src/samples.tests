@@ -7,6 +7,18 @@ import ./table_file
 
 pub const example: [u8] = embed "../example/family.json"
 
+// It's undivided and unsorted, with a set, two lots whose totals are equal and one with no points.
+pub const small_table = `
+  {"cousins": ["Ada", "Ben"], "lots": [
+    {"keepsakes": [{"name": "Letters", "marks": [{"points": 10}, {"points": 0}]}]},
+    {"keepsakes": [
+      {"name": "Volume 1", "marks": [{"points": 20}, {"points": 10}]},
+      {"name": "Volume 2", "marks": [{"points": 5}, {"points": 30}]}]},
+    {"keepsakes": [{"name": "Portrait", "marks": [{"points": 50}, {"points": 10}]}]},
+    {"keepsakes": [{"name": "Slides", "marks": [{"points": 0}, {"points": 0}]}]},
+    {"keepsakes": [{"name": "Tintype", "marks": [{"points": 15}, {"points": 50}]}]}]}
+  `
+
 // Returns the table that a file with these contents would open as.
 pub fn table_in(contents: [u8]) -> Family {
   with Fs, Disk, FileInfo, FileControl = FakeDisk.new() {

@@ -1,12 +1,14 @@
-// These tests send score sheets through whole copies of the program, on a simulated machine.
+// These tests send score sheets with o and read them back with i, mostly in whole copies of the
+// program, on a simulated machine. A sheet's own text is tested in sheet.tests.
 import server/scenarios {
   HostProcess, read_file, read_file_bytes, set_disk_fault, wait, write_file,
 }
-import ./family { gets_copy }
+import ./fake_screen { Terminal, showing, with_names }
+import ./family { Family, gets_copy }
 import ./keyboard { alt, delete, down, home, left, right, up }
 import ./machine { file_text, open_table, press, saved_table, start_program }
 import ./main
-import ./samples { example }
+import ./samples { drawn_family, example, small_table }
 
 fn proposed_example() -> HostProcess {
   app = open_table(example)
@@ -74,6 +76,58 @@ test "sheets are alphabetical, with each set where its first keepsake belongs" w
       expect saved_table() == before
       _ = press(app, right)
     }
+  })
+}
+
+test "sorting changes no sheet, and one from before still reads true" with scenarios {
+  scenarios.run(main.main, autostart: false, () => {
+    app = open_table(small_table)
+    expect press(app, "omo").contains("score-sheets/2.")
+    expect file_text("score-sheets/2/1-Ada.txt").lines().filter(line => line.starts_with("[")) == [
+      "[10] Letters",
+      "[50] Portrait",
+      "[ ] Slides",
+      "[15] Tintype",
+      "[20] Volume 1",
+      "[5] Volume 2",
+    ]
+
+    sorted = saved_table()
+    write_file("returned-sheets/ada.txt", file_text("score-sheets/1/1-Ada.txt"))
+    expect press(app, "i").contains("which changes nothing") and saved_table() == sorted
+  })
+}
+
+// Ada has given these points to Letters, Slides, Portrait and Tintype, and Ben hasn't scored yet.
+fn scored_by_ada(points: [Int]) -> HostProcess {
+  app = open_table(`{"cousins": [], "lots": []}`)
+  _ = press(app, "AAda\rBen\r\raLetters\rSlides\rPortrait\rTintype\r\r{home}{left}")
+  for given in points { _ = press(app, "{given}\r") }
+  app
+}
+
+test "Ben's sheet is in the same order, whatever Ada wants and however it's sorted" with scenarios {
+  scenarios.run(main.main, autostart: false, () => {
+    app = scored_by_ada([10, 0, 60, 30])
+    expect press(app, "omo").contains("Portrait 60 · Tintype 30 · Letters 10 · Slides · ·")
+    sheet = file_text("score-sheets/2/2-Ben.txt")
+    expect sheet.lines().filter(line => line.starts_with("["))
+      == ["[ ] Letters", "[ ] Portrait", "[ ] Slides", "[ ] Tintype"]
+
+    // The third comes from a file that's already sorted.
+    _ = press(start_program(), "o")
+    _ = press(scored_by_ada([60, 30, 0, 10]), "mo")
+    for folder in 1..=4 { expect file_text("score-sheets/{folder}/2-Ben.txt") == sheet }
+  })
+}
+
+test "Ben's spare point goes to the first on his sheet, and not to Ada's favorite" with scenarios {
+  keys = each("", "m")
+  scenarios.run(main.main, autostart: false, () => {
+    app = scored_by_ada([10, 0, 60, 30])
+    write_file("returned-sheets/ben", "Score sheet for Ben\n[1] Tintype\n[1] Portrait\n[1] Letters")
+    screen = press(app, "{keys}{right}i")
+    for row in ["Letters 10 34", "Portrait 60 33", "Tintype 30 33"] { expect screen.contains(row) }
   })
 }
 
@@ -336,4 +390,39 @@ test "names that look like paths or like parts of a sheet go out and come back" 
       _ = press(app, right)
     }
   })
+}
+
+// C0's sheet lists only three of the keepsakes.
+fn with_long_report(family: Family) -> Terminal {
+  var terminal = showing(family)
+  terminal.state.read_sheet(0, "reply.txt", "Score sheet for C0\n[100] K0\n[100] K1\n[1] K2")
+  terminal
+}
+
+test "a long report on a sheet scrolls to every name, and one u undoes the reading" {
+  family = drawn_family(1, 3, 60)
+  var terminal = with_long_report(family)
+  var seen = terminal.press("")
+  expect seen.contains("Read C0's sheet from reply.txt.") and seen.contains("came to 201")
+  expect seen.replace(" ┃", "").contains("│ Shrank to 0: │\n│ K2 │\n│ Left out")
+
+  for _ in family.places() { seen.add(terminal.press(down)) }
+  for row in 3..family.places().size { expect seen.contains("│ K{row} ") }
+  expect terminal.state.family != family
+  expect terminal.press("u").contains("Undone.") and terminal.state.family == family
+}
+
+test "a sheet that's read again says that it changes nothing, and its page offers no undo" {
+  family = with_long_report(drawn_family(1, 3, 60)).state.family
+  var terminal = with_long_report(family)
+  screen = terminal.press("u")
+  expect screen.contains("which changes nothing") and not screen.contains("u undo")
+  expect terminal.press("qu").contains("nothing to undo") and terminal.state.family == family
+}
+
+test "the help has both keys for score sheets" {
+  var terminal = with_names()
+  screen = terminal.press("?")
+  expect screen.contains("o write a private score sheet")
+    and screen.contains("i read this cousin's")
 }

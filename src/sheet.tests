@@ -170,7 +170,7 @@ test "a number that shrinks to 0 asks for a copy, unless that copy was turned do
   expect reading.total == 201 and reading.shrunk == ["Photo"]
 }
 
-// A plain model, from the ticket's words, which calls none of the program's code.
+// A plain model of the rule for scaling in NOTES.md, which calls none of the program's code.
 fn modeled_points(family: Family, numbers: [Int]) -> List<Int> {
   set_names =
     family.lots.flat_map(lot => lot.keepsakes.map(_ => lot.keepsakes[0].name.lower_ascii()))

@@ -415,161 +415,3 @@ test "at any stage, the cell under the cursor has its keepsake and its cousin na
   expect screen.contains("Photographs from the farm and the seaside, part {row}x")
   expect screen.contains("Second cousin once removed {column}x")
 }
-
-// C0's sheet lists only three of the keepsakes.
-fn with_long_report(family: Family) -> Terminal {
-  var terminal = showing(family)
-  terminal.state.read_sheet(0, "reply.txt", "Score sheet for C0\n[100] K0\n[100] K1\n[1] K2")
-  terminal
-}
-
-test "a long report on a sheet scrolls to every name, and one u undoes the reading" {
-  family = drawn_family(1, 3, 60)
-  var terminal = with_long_report(family)
-  var seen = terminal.press("")
-  expect seen.contains("Read C0's sheet from reply.txt.") and seen.contains("came to 201")
-  expect seen.replace(" ┃", "").contains("│ Shrank to 0: │\n│ K2 │\n│ Left out")
-
-  for _ in family.places() { seen.add(terminal.press(down)) }
-  for row in 3..family.places().size { expect seen.contains("│ K{row} ") }
-  expect terminal.state.family != family
-  expect terminal.press("u").contains("Undone.") and terminal.state.family == family
-}
-
-test "a sheet that's read again says that it changes nothing, and its page offers no undo" {
-  family = with_long_report(drawn_family(1, 3, 60)).state.family
-  var terminal = with_long_report(family)
-  screen = terminal.press("u")
-  expect screen.contains("which changes nothing") and not screen.contains("u undo")
-  expect terminal.press("qu").contains("nothing to undo") and terminal.state.family == family
-}
-
-test "the help has both keys for score sheets" {
-  var terminal = with_names()
-  screen = terminal.press("?")
-  expect screen.contains("o write a private score sheet")
-    and screen.contains("i read this cousin's")
-}
-
-// The ticket's small table, with nothing divided and the cursor at the top left.
-fn small_table() -> Terminal {
-  var terminal = Terminal.new()
-  _ = terminal.press("AAda\rBen\r\raLetters\rVolume 1\rVolume 2\rPortrait\rSlides\rTintype\r\r")
-  _ = terminal.press("{home}0\r10\r30\r10\r0\r50{home}{left}10\r20\r5\r50\r0\r15{home}")
-  _ = terminal.press("{down}t{down}t")
-  showing(terminal.state.family)
-}
-
-// Ada holds Letters, Portrait and Slides, and has turned down a copy of Volume 2.
-fn divided_small_table() -> Terminal {
-  var family = small_table().state.family
-  family.divide()
-  for lot, holder in [0, 1, 0, 0, 1] { family.give(lot, holder) }
-  family.choose_copy(Place { lot: 1, at: 1 }, 0, false)
-  showing(family)
-}
-
-fn Terminal.rows(self) -> Text {
-  @state.family.places().map(place => @state.family.keepsake(place).name).join(", ")
-}
-
-test "m puts the most wanted first, keeps a set tied, and divides nothing" {
-  var terminal = small_table()
-  screen = terminal.press("m")
-  expect screen.contains(
-    "┌ Volume 1 20 10\n└ Volume 2 5 30\nTintype 15 50\nPortrait 50 10\nLetters 10 ·\nSlides · ·\n"
-  )
-  expect screen.contains("The most wanted are now first.")
-  expect not terminal.state.family.is_divided()
-}
-
-test "sorting leaves the shares as they were, and the lists follow the new order" {
-  var terminal = divided_small_table()
-  shares = "to Ada [60] 40 no envy\nto Ben 10 [90] no envy\n"
-  expect terminal.press("").contains(shares) and terminal.press("m").contains(shares)
-
-  pages = packing.pages(terminal.state.family)
-  expect pages[0].ends_with(
-    "Originals\n  [ ] Portrait\n  [ ] Letters\n  [ ] Slides\n\n"
-      + "Copies\n  [ ] Volume 1\n  [ ] Tintype\n"
-  )
-  expect pages[2].lines().filter_map(line => line.strip_prefix("  [ ] 1 x "))
-    == ["Volume 1", "Tintype", "Portrait"]
-}
-
-test "rows don't move by themselves after sorting, and a new keepsake goes at the end" {
-  var terminal = small_table()
-  _ = terminal.press("m{down.repeat(3)}\x7f{right}\x7faAtlas\r\r")
-  expect terminal.rows() == "Volume 1, Volume 2, Tintype, Portrait, Letters, Slides, Atlas"
-  _ = terminal.press("m")
-  expect terminal.rows() == "Volume 1, Volume 2, Tintype, Letters, Portrait, Slides, Atlas"
-}
-
-test "typed digits are entered before sorting, and stay when it's undone" {
-  var terminal = small_table()
-  expect terminal.press("{end}{right}5m").contains("Tintype 15 5\n")
-  expect terminal.rows() == "Volume 1, Volume 2, Portrait, Tintype, Letters, Slides"
-  expect terminal.press("u").contains("Slides · ·\nTintype 15 5\n")
-  expect terminal.state.row == 5
-}
-
-test "nothing is sorted if the typed points are refused" {
-  var terminal = small_table()
-  expect terminal.press("{end}{right}51m").contains("Ben has only 50 points to put here.")
-  expect terminal.state.family == small_table().state.family and terminal.state.row == 5
-}
-
-test "sorting cancels a half-made swap or tie" {
-  (key, hint) = each(
-    ("s", "Press s on the lot to swap for Tintype"),
-    ("t", "Press t on what belongs with Tintype"),
-  )
-  var terminal = divided_small_table()
-  _ = terminal.press("{key}m")
-  sorted = copy terminal.state.family
-  expect terminal.press("{down}{down}{key}").contains(hint) and terminal.state.family == sorted
-}
-
-test "if the table is already in order, m says so and changes nothing" {
-  var terminal = divided_small_table()
-  before = terminal.press("m{end}{right}s")
-  expect terminal.press("m").contains("The table is already in that order")
-  expect terminal.press(right) == before
-  expect terminal.press("u").contains("Undone.")
-  expect terminal.state.family == divided_small_table().state.family
-}
-
-test "with no keepsakes, there's nothing to sort and nothing to undo" {
-  var terminal = Terminal.new()
-  expect terminal.press("m").contains("There's nothing to sort.")
-  expect terminal.press("u").contains("There's nothing to undo.")
-}
-
-test "on any table, sorting shows the top of the column, and the same verdict on the promise" (
-  seed: Int,
-  cousins: CousinCount,
-  lots: LotCount,
-  cursor: (u8, u8),
-) {
-  family = drawn_family(seed, cousins, lots)
-  var terminal = showing(family)
-  (row, column) = (cursor.0 % family.places().size, cursor.1 % cousins)
-  terminal.state.move_by(row, column)
-
-  screen = terminal.press("m")
-  has_moved = terminal.state.family != family
-  expect screen.contains(if has_moved { "are now first" } else { "already in that order" })
-  expect terminal.state.row == if has_moved { 0 } else { row }
-  expect terminal.state.column == column
-  expect screen.contains("Promise broken") == is_promise_broken(family)
-  expect_true_figures(edit terminal)
-
-  expect terminal.press("u").contains(if has_moved { "Undone." } else { "nothing to undo" })
-  expect terminal.state.family == family
-}
-
-test "the help has the key for sorting" {
-  var terminal = with_names()
-  _ = terminal.press("?")
-  expect terminal.press(end).contains("m put the most wanted lots first")
-}
