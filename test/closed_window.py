@@ -1,43 +1,15 @@
 #!/usr/bin/env python3
 """Closes the window on the built program, $PROGRAM, while it has changes that it can't save. A fake
 terminal can't show this, since a real one also refuses all that's written to it afterwards."""
-import fcntl
 import json
-import os
-import pty
-import select
 import signal
-import struct
-import termios
+
+from terminal import with_unsaved_letters
 
 ALBUM = {"keepsakes": [{"name": "Album", "marks": [{"points": 100}]}]}
 TABLE = json.dumps({"cousins": ["Ada"], "lots": [ALBUM]})
 
-
-def wait_for(keyboard, text):
-    screen = b""
-    while text not in screen:
-        assert select.select([keyboard], [], [], 30)[0], f"it didn't show {text}, but {screen}"
-        screen += os.read(keyboard, 4096)
-
-
-with open("family.json", "w") as file:
-    file.write(TABLE)
-
-program, keyboard = pty.fork()
-if program == 0:
-    fcntl.ioctl(0, termios.TIOCSWINSZ, struct.pack("4H", 24, 80, 0, 0))
-    signal.signal(signal.SIGHUP, signal.SIG_DFL)  # The tests may be running under nohup.
-    os.execv(os.environ["PROGRAM"], ["albums", "family.json"])
-
-wait_for(keyboard, b"Family")
-with open("family.json", "a") as file:
-    file.write("\n")
-
-os.write(keyboard, b"aLetters\r")
-wait_for(keyboard, b"saved")
-os.close(keyboard)
-assert os.waitstatus_to_exitcode(os.waitpid(program, 0)[1]) == -signal.SIGHUP
+assert with_unsaved_letters(TABLE).close() == -signal.SIGHUP
 
 with open("family.json") as file:
     assert file.read() == TABLE + "\n"

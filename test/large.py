@@ -1,15 +1,13 @@
 #!/usr/bin/env python3
 """Has the built program, $PROGRAM, divide a large table on a pseudo-terminal, and checks the file
 that it saves and the lists that it prints against the spec's rules."""
-import fcntl
 import json
 import os
-import pty
 import random
-import struct
 import subprocess
-import termios
 import time
+
+from terminal import Terminal
 
 COUSINS = 30
 KEEPSAKES = 2000
@@ -30,27 +28,6 @@ def make_table(contested):
         lots[-1]["keepsakes"].append({"name": f"Photo {number}", "marks": marks[number]})
 
     return {"cousins": [f"Cousin {number}" for number in range(COUSINS)], "lots": lots}
-
-
-def type_keys(keys):
-    keyboard, terminal = pty.openpty()
-    fcntl.ioctl(terminal, termios.TIOCSWINSZ, struct.pack("4H", 24, 80, 0, 0))
-    program = subprocess.Popen([os.environ["PROGRAM"], "large.json"], stdin=terminal, stdout=terminal)
-    os.close(terminal)
-
-    screen = b""
-    while b"Family" not in screen:
-        screen += os.read(keyboard, 4096)
-
-    os.write(keyboard, keys)
-    try:
-        while os.read(keyboard, 4096):
-            pass
-    except OSError:
-        pass  # On Linux, this is how a read says that the program has closed the terminal.
-
-    os.close(keyboard)
-    assert program.wait() == 0
 
 
 def check_promise(lots):
@@ -79,7 +56,10 @@ for contested in [KEEPSAKES, 100, 20]:
         json.dump(table, file)
 
     start = time.monotonic()
-    type_keys(b"plqq")
+    terminal = Terminal("large.json")
+    terminal.type("plqq")
+    terminal.read_to_end()
+    assert terminal.close() == 0
     print(f"{contested} contested: divided in {time.monotonic() - start:.1f} s")
 
     with open("large.json") as file:

@@ -1,16 +1,11 @@
 #!/usr/bin/env python3
 """Has the built program, $PROGRAM, send and read the sheets of 30 cousins and 2,000 keepsakes on a
 pseudo-terminal, among the sorts of file that only a real disk has."""
-import fcntl
 import json
 import os
-import pty
-import select
 import shutil
-import struct
-import subprocess
-import termios
-import time
+
+from terminal import Terminal
 
 COUSINS = 30
 KEEPSAKES = 2000
@@ -30,34 +25,15 @@ def saved_column(cousin):
     return [(mark["points"], mark.get("wants_copy")) for mark in marks]
 
 
-def press(keys, expected):
-    """Types the keys on a cleared screen, waits for the text, and says how long that took."""
-    start = time.monotonic()
-    os.write(keyboard, keys.encode() + b"\x0c")
-    screen = b""
-    while expected.encode() not in screen:
-        left = SECONDS_ALLOWED - (time.monotonic() - start)
-        assert select.select([keyboard], [], [], max(left, 0))[0], f"no {expected} in {screen}"
-        screen += os.read(keyboard, 65536)
-    print(f"{expected}: {time.monotonic() - start:.2f} s")
-
-
 cousins = [f"Cousin{number}" for number in range(COUSINS - 2)] + ["../" + "ë" * 300, "../" + "ë" * 301]
 lots = [{"keepsakes": [keepsake(row)], "holder": row % COUSINS} for row in range(KEEPSAKES)]
 with open("large.json", "w") as file:
     json.dump({"cousins": cousins, "lots": lots}, file)
 
-keyboard, terminal = pty.openpty()
-fcntl.ioctl(terminal, termios.TIOCSWINSZ, struct.pack("4H", 24, 200, 0, 0))
-program = subprocess.Popen([os.environ["PROGRAM"], "large.json"], stdin=terminal, stdout=terminal)
-os.close(terminal)
-try:
-    while b"Family" not in os.read(keyboard, 65536):
-        pass
-
-    press("i", "returned-sheets.")
+with Terminal("large.json", columns=200) as terminal:
+    terminal.press("i", "returned-sheets.", SECONDS_ALLOWED)
     assert os.listdir() == ["large.json"]
-    press("o", "score-sheets/1.")
+    terminal.press("o", "score-sheets/1.", SECONDS_ALLOWED)
     assert len(os.listdir("score-sheets/1")) == COUSINS
 
     # None of these may hold the program up, or count as a second sheet.
@@ -66,19 +42,19 @@ try:
     os.symlink("../score-sheets/1/1-Cousin0.txt", "returned-sheets/link")
     with open("returned-sheets/film.mov", "wb") as file:
         file.truncate(1 << 30)
-    press("i", "nothing.")
+    terminal.press("i", "nothing.", SECONDS_ALLOWED)
 
     # A file's name needn't be UTF-8.
     os.remove("returned-sheets/1-Cousin0.txt")
-    press("i", "film.mov;")
+    terminal.press("i", "film.mov;", SECONDS_ALLOWED)
     with open(b"returned-sheets/r\xe9ponse", "w", encoding="utf-8") as file:
         file.write("Score sheet for Cousin0\n")
         file.writelines(f"[1] {lot['keepsakes'][0]['name']}\n" for lot in lots)
 
-    press("i", "2000,")
+    terminal.press("i", "2000,", SECONDS_ALLOWED)
     first = sorted(range(KEEPSAKES), key=lambda row: keepsake(row)["name"].lower())[:100]
     assert saved_column(0) == [(1, None) if row in first else (0, True) for row in range(KEEPSAKES)]
-    press("u", "Undone.")
+    terminal.press("u", "Undone.", SECONDS_ALLOWED)
     assert saved_column(0) == [(1, None)] * 100 + [(0, None)] * 1900
 
     # Each line that's skipped is searched for each keepsake that's left out.
@@ -87,7 +63,4 @@ try:
         file.writelines(f"[ ] Photograph number {row}, Chloë's\n" for row in range(KEEPSAKES))
         file.write(f"[ ] 40 {keepsake(KEEPSAKES - 1)['name']}\n")
 
-    press("i", f"{KEEPSAKES + 2}:")
-finally:
-    program.kill()
-    program.wait()
+    terminal.press("i", f"{KEEPSAKES + 2}:", SECONDS_ALLOWED)

@@ -1,16 +1,10 @@
 #!/usr/bin/env python3
 """Has the built program, $PROGRAM, sort a table of 30 cousins and 2,000 keepsakes on a
 pseudo-terminal, and checks the file that it saves against Python's own sort, which is stable."""
-import fcntl
 import json
-import os
-import pty
 import random
-import select
-import struct
-import subprocess
-import termios
-import time
+
+from terminal import Terminal
 
 COUSINS = 30
 KEEPSAKES = 2000
@@ -46,35 +40,13 @@ def saved_lots():
         return json.load(file)["lots"]
 
 
-def press(keys, expected):
-    """Types the keys on a cleared screen, waits for the text, and says how long that took."""
-    start = time.monotonic()
-    os.write(keyboard, keys.encode() + b"\x0c")
-    screen = b""
-    while expected.encode() not in screen:
-        left = SECONDS_ALLOWED - (time.monotonic() - start)
-        assert select.select([keyboard], [], [], max(left, 0))[0], f"no {expected} in {screen}"
-        screen += os.read(keyboard, 65536)
-    print(f"{expected}: {time.monotonic() - start:.2f} s")
-
-
 lots = make_lots()
 with open("large.json", "w") as file:
     json.dump({"cousins": [f"Cousin {number}" for number in range(COUSINS)], "lots": lots}, file)
 
-keyboard, terminal = pty.openpty()
-fcntl.ioctl(terminal, termios.TIOCSWINSZ, struct.pack("4H", 24, 200, 0, 0))
-program = subprocess.Popen([os.environ["PROGRAM"], "large.json"], stdin=terminal, stdout=terminal)
-os.close(terminal)
-try:
-    while b"Family" not in os.read(keyboard, 65536):
-        pass
-
-    press("m", "first.")
+with Terminal("large.json", columns=200) as terminal:
+    terminal.press("m", "first.", SECONDS_ALLOWED)
     assert saved_lots() == sorted(lots, key=lambda lot: -total(lot))
-    press("m", "already")
-    press("u", "Undone.")
+    terminal.press("m", "already", SECONDS_ALLOWED)
+    terminal.press("u", "Undone.", SECONDS_ALLOWED)
     assert saved_lots() == lots
-finally:
-    program.kill()
-    program.wait()
