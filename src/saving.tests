@@ -6,7 +6,7 @@ import server/scenarios {
 }
 import ./family { Family, Name, Place }
 import ./keyboard { ctrl_c, down, left, right, up }
-import ./machine { open_table, press_until, screen_words, start_program }
+import ./machine { open_table, press_until, saved_table, screen_words, start_program }
 import ./main
 import ./samples { example, table_in }
 import ./table_file
@@ -323,6 +323,22 @@ test "whatever becomes of the file, a run that has changed nothing writes nothin
     _ = end_run(app, ending)
     expect app.wait_for_exit(10s) == usual_code(ending)
     expect read_file_bytes("family.json") == meddled and rescued(1) is none
+  })
+}
+
+test "digits that haven't been entered are dropped by Ctrl-C or a signal, and entered by q"
+    with scenarios {
+  ending = each(Ending.keys(ctrl_c), :signal(:term), :keys("q"))
+  scenarios.run(main.main, autostart: false, () => {
+    app = open_table(example)
+    press_until(app, "4", "Wedding album, 1952 4_")
+    _ = end_run(app, ending)
+    expect app.wait_for_exit(10s) == usual_code(ending)
+    if ending == :keys("q") {
+      expect saved_table().column(0)[0].points == 4
+    } else {
+      expect read_file_bytes("family.json") == example
+    }
   })
 }
 

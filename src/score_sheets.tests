@@ -79,6 +79,18 @@ test "sheets are alphabetical, with each set where its first keepsake belongs" w
   })
 }
 
+test "beyond plain letters, a sheet's order and its ties in scaling follow Unicode" with scenarios {
+  scenarios.run(main.main, autostart: false, () => {
+    app = start_program()
+    _ = press(app, "AAda\r\raPhoto 2\rZither\rÉtude\rPhotos\rPhoto 10\r\ro")
+    expect file_text("score-sheets/1/1-Ada.txt").lines().filter(line => line.starts_with("["))
+      == ["[ ] Photo 10", "[ ] Photo 2", "[ ] Photos", "[ ] Zither", "[ ] Étude"]
+
+    write_file("returned-sheets/ada", "Score sheet for Ada\n[1] Étude\n[1] Photo 2\n[1] Photo 10")
+    expect press(app, "i").contains("Photo 2 33 Zither · Étude 33 Photos · Photo 10 34")
+  })
+}
+
 test "sorting changes no sheet, and one from before still reads true" with scenarios {
   scenarios.run(main.main, autostart: false, () => {
     app = open_table(small_table)

@@ -1,7 +1,7 @@
 import ./fake_screen { Terminal, expect_true_figures, showing, with_names }
 import ./family { Family, Name, Place }
-import ./keyboard { down, end, escape, home, left, right, up }
-import ./samples { drawn_family, envy_sentences, is_promise_broken }
+import ./keyboard { delete, down, end, escape, home, left, page_down, page_up, right, up }
+import ./samples { drawn_family, envy_sentences, example, is_promise_broken, table_in }
 
 test "names that are typed become columns and rows" {
   var terminal = with_names()
@@ -17,6 +17,15 @@ test "a name that's taken stays in the dialog, to be corrected" {
     and terminal.state.question is none
 }
 
+test "a doubled space makes a different name, and capitals don't" {
+  var terminal = showing(table_in(example))
+  expect terminal.press("aFarm  photographs\r").contains("Added Farm photographs.")
+  expect terminal.press("FARM PHOTOGRAPHS\r")
+    .contains("The name Farm photographs is already in the table.")
+  added = terminal.state.family.lots[9..].map(lot => lot.keepsakes[0].name)
+  expect added == ["Farm  photographs"]
+}
+
 test "the cousin and the keepsake under the cursor can be renamed" {
   var terminal = with_names()
   screen = terminal.press("{right}{down}Rji\rr of Gran\r")
@@ -29,6 +38,20 @@ test "the cursor stops at the edges" {
   expect (terminal.state.row, terminal.state.column) == (0, 0)
   _ = terminal.press("{end}{down}{right}{right}")
   expect (terminal.state.row, terminal.state.column) == (3, 1)
+}
+
+test "Page Down and Page Up move ten rows, or as far as the edge" {
+  var terminal = Terminal.new()
+  for number in 1..=25 { _ = terminal.press("aK{number}\r\r") }
+  _ = terminal.press("AAda\r\r{home}")
+  for (key, name) in [
+    (page_down, "K11"),
+    (page_down, "K21"),
+    (page_down, "K25"),
+    (page_up, "K15"),
+  ] {
+    expect terminal.press(key).contains("Ada values {name} at 0.")
+  }
 }
 
 test "a table that's larger than the screen scrolls both ways" {
@@ -163,6 +186,14 @@ test "the division stays when points change, and is judged afresh" {
   expect terminal.press("p").contains("Press u to get the last division back.")
 }
 
+test "proposing the same division again isn't a change" {
+  var terminal = showing(table_in(example))
+  screen = terminal.press("pp")
+  expect screen.contains("This is the program's proposal.") and not screen.contains("last division")
+  expect terminal.press("u").contains("Undone.") and not terminal.state.family.is_divided()
+  expect terminal.press("u").contains("There's nothing to undo.")
+}
+
 test "a swap that causes envy within one lot keeps the promise" {
   var terminal = with_proposal()
   expect terminal.press("").contains("Nobody envies anybody.")
@@ -193,6 +224,16 @@ test "a swap needs a division, and two different holders" {
   var undivided = with_names(), terminal = with_proposal()
   expect undivided.press(each("s", "g", "e", "l")).contains("Nothing has been divided yet.")
   expect terminal.press("s{down}{down}s").contains("Nothing was swapped")
+}
+
+test "a half-made swap outlasts points that are refused" {
+  var terminal = showing(table_in(example))
+  expect terminal.press("ps{down}{down}99\r").contains("Ada has only 5 points to put here.")
+  screen = terminal.press("s").replace("\n", " ")
+  expect screen.contains(
+    "Wedding album, 1952 (set of 2) goes to Ben, and Grandpa's navy album goes to Ada."
+  )
+  expect screen.contains("Promise broken: Ada envies Dev, 25 points to 5")
 }
 
 type Keys = List<u8> where it.size <= 60
@@ -240,6 +281,25 @@ test "the help page scrolls to its end, and keys don't reach the table behind it
   expect terminal.press("q").contains("Album") and not terminal.session.has_quit()
 }
 
+test "the help page lists the table's keys in a fixed order" {
+  var terminal = Terminal.new()
+  _ = terminal.press("?")
+  lines = (terminal.state.page else panic("it's open")).paragraphs
+  first = lines.find_where(line => line.starts_with("Arrows")) else panic("no arrows")
+  expect lines[first..].map(line => line.cut(' ').0).join(" ")
+    == "Arrows 0-9 Delete Esc o i A a R r X x + - t T m p s g e c l u ? q"
+  expect lines[first + 4..first + 6] == [
+    "o       write a private score sheet for each cousin, in score-sheets",
+    "i       read this cousin's score sheet, from returned-sheets",
+  ]
+}
+
+test "only the lists offer to be written" {
+  var terminal = with_proposal()
+  expect terminal.press("l").contains("↑↓ scroll w write them to packing-lists.txt Esc back")
+  expect terminal.press("q?").contains("↑↓ scroll Esc back")
+}
+
 test "hints lead from an empty table to a proposal" {
   var terminal = Terminal.new()
   expect terminal.press("").contains("Press A to add the cousins.")
@@ -275,6 +335,14 @@ test "copies are asked for and turned down in the table, and show in the lists" 
   expect terminal.press("{down}c").contains("Portrait 20 [45] Ben")
   expect terminal.press("{end}c").contains("Photo ·c [40] Ben")
   expect terminal.press("l").replace(" ┃", "").contains("│ Copies │\n│ [ ] Photo │\n│ │")
+}
+
+test "a copy stays turned down when its points are cleared and entered again" {
+  var terminal = showing(table_in(example))
+  expect terminal.press("p{down}{down}").contains("Grandpa's navy album 5c [45]")
+  expect terminal.press("c{delete}5\rp").contains("Grandpa's navy album 5 [45]")
+  list = packing.pages(terminal.state.family)[0]
+  expect list.starts_with("Packing list for Ada") and not list.contains("navy album")
 }
 
 test "the lists open at their warning, wherever they were last scrolled to" {
