@@ -7,8 +7,8 @@ import ./family {
   Family, Name, Place, Refusal, is_most_wanted_first, keeps_equal_lots_in_order, total_points,
 }
 import ./packing
-import ./sheet
-import ./wording { Remark }
+import ./sheet { Reading }
+import ./wording
 
 // What a name is being asked for.
 pub table Question | title: Str {
@@ -36,6 +36,9 @@ pub fn Pick.lot(self) -> Size {
     :tying(lot) | :swapping(lot) => lot
   }
 }
+
+// Whether slow work ran to its end, even if that was a refusal, or a signal cut it short.
+pub type Progress = finished | cut_short
 
 // The table and the cursor as they were before a change.
 data Step { family: Family, row: Size, column: Size }
@@ -270,18 +273,17 @@ pub fn App.sort_by_total(edit self) {
   @tell("The most wanted are now first. Press u to undo that.")
 }
 
-// Returns false if the run is being ended, and the proposal was dropped unfinished.
-pub fn App.propose(edit self) -> Bool {
-  claim result or @family == old @family
+pub fn App.propose(edit self) -> Progress {
+  claim result is :finished or @family == old @family
 
   // The search can take longer than a signal leaves, so it runs where one can interrupt it.
   before = copy @family
   outcome = cores.compute(() => divided(before)) catch refusal {
     @warn(wording.refusal(refusal))
-    return true
+    return :finished
   }
 
-  proposed = outcome else return false
+  proposed = outcome else return :cut_short
   _ = @change((edit family) => family = proposed)
   if before.is_divided() and before != @family {
     @tell("This is the program's proposal. Press u to get the last division back.")
@@ -289,7 +291,7 @@ pub fn App.propose(edit self) -> Bool {
     @tell("This is the program's proposal.")
   }
 
-  true
+  :finished
 }
 
 fn divided(take family: Family) -> Family {
@@ -359,22 +361,8 @@ pub fn App.show_lists(edit self) {
   }
 }
 
-// Four rows of an ordinary terminal.
-const widest_notice = 4 * 80
-
-// Shows the remarks below the table, or on a page that scrolls if they'd crowd it out.
-pub fn App.report(edit self, remarks: [Remark], is_warning: Bool = false, can_undo: Bool = false) {
-  text = remarks.map(remark => remark.as_sentence()).join(" ")
-  if unicode.display_width(text) <= widest_notice {
-    @notice = Notice { text, is_warning }
-  } else {
-    @notice = Notice {}
-    paragraphs = remarks.flat_map(remark => remark.as_lines())
-    @page = Page { title: "Score sheet", paragraphs, can_undo }
-  }
-}
-
-pub fn App.read_sheet(edit self, cousin: Size, file: Str, text: Str) {
+// Replaces a cousin's marks with those in the text of their sheet, or fails if that's refused.
+pub fn App.apply_sheet(edit self, cousin: Size, text: Str) -> Reading {
   require cousin < @family.cousins.size
 
   // It changes only that cousin's marks, and leaves them with exactly a hundred spent.
@@ -384,16 +372,9 @@ pub fn App.read_sheet(edit self, cousin: Size, file: Str, text: Str) {
     @family == old @family
   }
 
-  reading = sheet.interpret(@family, cousin, text) catch reason {
-    return @warn(wording.sheet_refused(file, reason))
-  }
-
-  has_changed = reading.marks != @family.column(cousin)
+  reading = sheet.interpret(@family, cousin, text)
   _ = @change((edit family) => family.set_column(cousin, reading.marks))
-  @report(
-    wording.sheet_read(@family.cousins[cousin], file, reading, has_changed),
-    can_undo: has_changed,
-  )
+  reading
 }
 
 // Describes the cell under the cursor, with its names in full, since the table may cut them short.

@@ -13,11 +13,11 @@ import extra/term_ui as ui
 import extra/tui { Style }
 import ./app { App }
 import ./family { Family }
+import ./file_commands
 import ./packing
 import ./sheet_files
 import ./table_file { TableFile }
 import ./view
-import ./wording
 
 // Nothing writes to the disk but the save, which looks at what it would replace, the rescue and
 // the score sheets, which replace nothing, and the lists.
@@ -26,7 +26,7 @@ claim never uses files except [
   TableFile.save,
   table_file.rescue,
   sheet_files.send,
-  write_lists,
+  file_commands.write_lists,
 ]
 
 // Divides keepsakes among cousins, and keeps the table in FILE.
@@ -88,59 +88,15 @@ fn autosave(edit state: State) {
   }
 }
 
-fn write_lists(edit state: State) {
-  path = packing.file
-  {
-    if io.is_same_file(path, state.file.path) {
-      return state.app.warn("Not written: {packing.file.display()} holds the table itself.")
-    }
-
-    io.save(path, packing.printout(state.app.family))
-  } catch e {
-    return state.app.warn("Not written: {e}")
-  }
-
-  state.app.tell("Wrote {packing.file.display()}, with a sheet for each list.")
-}
-
-fn send_sheets(edit app: App) {
-  if app.place() is none or app.cousin() is none {
-    return app.warn("There are no sheets to write. Add a cousin and a keepsake first.")
-  }
-
-  folder = sheet_files.send(app.family) catch e {
-    return app.warn("Couldn't write the sheets: {e}")
-  }
-
-  app.tell("Wrote a score sheet for each cousin in {folder.display()}.")
-}
-
-// Reads the sheet of the cousin under the cursor.
-fn read_sheet(edit app: App) {
-  cousin = app.cousin() else return app.warn("There's no sheet to read. Add a cousin first.")
-  name = app.family.cousins[cousin]
-  found = sheet_files.find(name) catch e {
-    // As with a proposal that a signal cuts short, the keys behind it are dropped too.
-    if e.reason is :canceled { ui.quit() }
-    return app.warn("Couldn't look for a sheet: {e}")
-  }
-
-  folder = sheet_files.returned_folder.display()
-  match found.sheets {
-    [only] => app.read_sheet(cousin, only.file, only.text)
-    [] => app.report(wording.no_sheet(name, folder, found.unreadable), is_warning: true)
-    else => {
-      files = found.sheets.map(each => each.file)
-      app.report(wording.rival_sheets(name, folder, files), is_warning: true)
-    }
-  }
-}
-
 // This comes after the table's own keys, so an o or an i that's typed for a digit is still part of
 // the number.
 fn sheet_keys(edit app: App) {
-  if ui.is_pressed(:char('o')) { send_sheets(edit app) }
-  if ui.is_pressed(:char('i')) { read_sheet(edit app) }
+  if ui.is_pressed(:char('o')) { file_commands.send_sheets(edit app) }
+
+  // As with a proposal that a signal cuts short, the keys behind it are dropped too.
+  if ui.is_pressed(:char('i')) and file_commands.read_returned_sheet(edit app) is :cut_short {
+    ui.quit()
+  }
 }
 
 fn print_lists(family: Family) -> u8 {
@@ -174,7 +130,7 @@ fn run_on_screen(edit state: State) -> ui.Ending {
       if draft.app.page is none { sheet_keys(edit draft.app) }
       autosave(edit draft)
       if draft.app.page?.is_printable == true and ui.is_pressed(:char('w')) {
-        write_lists(edit draft)
+        file_commands.write_lists(edit draft.app, draft.file.path)
       }
     })
   })

@@ -138,7 +138,7 @@ fn perform(edit state: App, command: Command) {
     :untie => state.untie()
     :sort => state.sort_by_total()
     // The keys behind a proposal that's dropped go too, or a u would undo some earlier change.
-    :propose => if not state.propose() { ui.quit() }
+    :propose => if state.propose() is :cut_short { ui.quit() }
     :swap => state.swap()
     :give => state.give()
     :envy => state.explain_envy()
