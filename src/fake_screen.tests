@@ -1,4 +1,5 @@
 // Runs the view with no terminal, and reads its figures back, for the tests of other modules.
+import system { FakeDisk }
 import extra/term_ui as ui
 import extra/tui
 import ./app { App }
@@ -7,16 +8,24 @@ import ./keyboard { home, left }
 import ./samples { share }
 import ./view
 
-pub data Terminal { state: App, session: ui.Session }
+pub data Terminal { state: App, session: ui.Session, disk: FakeDisk }
 
 pub fn Terminal.new() -> Terminal { showing(Family.new()) }
 
 pub fn showing(take family: Family, columns: Int = 80, rows: Int = 24) -> Terminal {
-  Terminal { state: App.new(family), session: ui.Session.new((columns, rows)) }
+  Terminal {
+    state: App.new(family),
+    session: ui.Session.new((columns, rows)),
+    disk: FakeDisk.new(),
+  }
 }
 
 pub fn Terminal.frame(edit self) -> tui.Frame {
-  @session.render((edit provider) => with ui.View = edit provider { view.show(edit @state) })
+  with Fs, Disk, FileInfo, FileControl = edit @disk {
+    @session.render((edit provider) => with ui.View = edit provider {
+      _ = view.show(edit @state, "family.json")
+    })
+  }
 }
 
 // Types the keys, and returns the screen's lines with each run of spaces made into one.

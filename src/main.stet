@@ -88,17 +88,6 @@ fn autosave(edit state: State) {
   }
 }
 
-// This comes after the table's own keys, so an o or an i that's typed for a digit is still part of
-// the number.
-fn sheet_keys(edit app: App) {
-  if ui.is_pressed(:char('o')) { file_commands.send_sheets(edit app) }
-
-  // As with a proposal that a signal cuts short, the keys behind it are dropped too.
-  if ui.is_pressed(:char('i')) and file_commands.read_returned_sheet(edit app) is :cut_short {
-    ui.quit()
-  }
-}
-
 fn print_lists(family: Family) -> u8 {
   if not family.is_divided() { return io.report(1, "albums: nothing has been divided yet") }
   io.write_stdout(packing.printout(family)) catch e {
@@ -126,12 +115,10 @@ fn run_on_screen(edit state: State) -> ui.Ending {
   (ending, received) = terminal.full_screen(time_to_stop, screen => with ScreenIo = screen.io() {
     ui.run(edit state, options, (edit draft, edit provider) => with ui.View = edit provider {
       drop_late_keys(edit draft)
-      view.show(edit draft.app)
-      if draft.app.page is none { sheet_keys(edit draft.app) }
+
+      // The keys behind work that's dropped go too, or a u would undo some earlier change.
+      if view.show(edit draft.app, draft.file.path) is :cut_short { ui.quit() }
       autosave(edit draft)
-      if draft.app.page?.is_printable == true and ui.is_pressed(:char('w')) {
-        file_commands.write_lists(edit draft.app, draft.file.path)
-      }
     })
   })
 

@@ -1,12 +1,10 @@
 // These tests send score sheets with o and read them back with i, mostly in whole copies of the
 // program, on a simulated machine. A sheet's own text is tested in sheet.tests.
-import system { FakeDisk }
 import server/scenarios {
   HostProcess, read_file, read_file_bytes, set_disk_fault, wait, write_file,
 }
 import ./fake_screen { Terminal, showing, with_names }
 import ./family { Family, gets_copy }
-import ./file_commands
 import ./keyboard { alt, delete, down, home, left, right, up }
 import ./machine { file_text, open_table, press, saved_table, start_program }
 import ./main
@@ -409,12 +407,9 @@ test "names that look like paths or like parts of a sheet go out and come back" 
 // Reads a sheet for C0 that lists only three of the keepsakes.
 fn with_long_report(family: Family) -> Terminal {
   var terminal = showing(family)
-  with Fs, Disk, FileInfo, FileControl = FakeDisk.new() {
-    Fs.files["returned-sheets/reply.txt"] =
-      concat(["Score sheet for C0\n[100] K0\n[100] K1\n[1] K2"])
-    _ = file_commands.read_returned_sheet(edit terminal.state)
-  }
-
+  sheet = "Score sheet for C0\n[100] K0\n[100] K1\n[1] K2"
+  terminal.disk.files["returned-sheets/reply.txt"] = copy sheet.bytes
+  _ = terminal.press("i")
   terminal
 }
 

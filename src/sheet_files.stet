@@ -4,7 +4,7 @@ import io
 import ./family { Family, Name }
 import ./sheet
 
-const sent_folder: Path = "score-sheets"
+pub const sent_folder: Path = "score-sheets"
 pub const returned_folder: Path = "returned-sheets"
 
 // Writes each cousin's sheet into a new folder, and returns that folder.

@@ -1,6 +1,7 @@
 import ./fake_screen { Terminal, expect_true_figures, showing, with_names }
 import ./family { Family, Name, Place }
 import ./keyboard { delete, down, end, escape, home, left, page_down, page_up, right, up }
+import ./packing
 import ./samples { drawn_family, envy_sentences, example, is_promise_broken, table_in }
 
 test "names that are typed become columns and rows" {
@@ -314,7 +315,8 @@ test "every key is safe on an empty table" {
   var terminal = Terminal.new()
   _ = terminal.press(each("", "AAda\r\r", "aAlbum\r\r"))
   for event in terminal.session.active_events() {
-    var other = Terminal { state: terminal.state, session: ui.Session.new((80, 24)) }
+    var other = Terminal.new()
+    other.state = terminal.state
     other.session.send_event(event)
     expect other.press("").contains("Dividing the Family Albums")
   }
