@@ -82,6 +82,9 @@ pub type App {
 
 pub fn App.new(take family: Family) -> App { App { opinions: family.opinions(), family } }
 
+// Returns whether this run has made any change, even one that it then undid.
+pub fn App.has_changed_table(self) -> Bool { @revision != 0 }
+
 pub fn App.place(self) -> Place? { @family.places().get(@row) }
 
 pub fn App.cousin(self) -> Size? {

@@ -9,7 +9,6 @@ import ./keyboard { ctrl_c, down, left, right, up }
 import ./machine { open_table, press_until, saved_table, screen_words, start_program }
 import ./main
 import ./samples { example, table_in }
-import ./table_file
 
 fn is_saved(name: Str) -> Bool {
   read_file("family.json") is some(saved) and saved.contains(name)
