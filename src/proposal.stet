@@ -98,14 +98,27 @@ pub fn propose(scores: Scores) -> List<Size> {
   claim serves_most(scores, result)
   claim leaves_no_free_trade(scores, result)
 
-  var holders = attempt(scores, 0), least = drawbacks(scores, holders)
-  for seed in 1..attempts {
-    candidate = attempt(scores, seed)
-    found = drawbacks(scores, candidate)
-    if found < least { (holders, least) = (candidate, found) }
-  }
+  // The claims rest on the steps after the search, so the search is free to change.
+  var holders = best_attempt(scores)
+  settle_and_serve(scores, edit holders)
+  ease_envy(scores, edit holders)
+  make_free_trades(scores, edit holders)
+  holders
+}
 
-  // The claims rest on the steps from here on, so the ones above are free to change.
+// The division keeps every rule for proposals, except that it may leave a free trade.
+spec fn is_sound(scores: Scores, holders: [Size]) -> Bool {
+  is_division(scores, holders)
+    and keeps_promise(scores, holders)
+    and wastes_nothing(scores, holders)
+    and serves_most(scores, holders)
+}
+
+// Makes any division into a sound one.
+fn settle_and_serve(scores: Scores, edit holders: List<Size>) {
+  proved require is_division(scores, holders)
+  claim is_sound(scores, holders)
+
   loop {
     settle(scores, edit holders)
     if not serve_one_more(scores, edit holders) { break }
@@ -113,27 +126,65 @@ pub fn propose(scores: Scores) -> List<Size> {
 
   proof settled_keeps_promise(scores, holders)
   proof settled_wastes_nothing(scores, holders)
-  loop {
-    // Easing the envy gives up none of what settling has reached.
-    invariant keeps_promise(scores, holders)
-      and wastes_nothing(scores, holders)
-      and serves_most(scores, holders)
+}
 
-    holders = ease_envy(scores, holders) else break
+// Each step leads to a better division, so this ends.
+fn ease_envy(scores: Scores, edit holders: List<Size>) {
+  proved require is_sound(scores, holders)
+  claim is_sound(scores, holders)
+
+  loop {
+    invariant is_sound(scores, holders)
+
+    holders = find_less_envy(scores, holders) else return
   }
+}
 
-  // Each free trade raises the sum of what the cousins think their own shares are worth, so this
-  // ends.
+// Each free trade raises the sum of what the cousins think their own shares are worth, so this
+// ends.
+fn make_free_trades(scores: Scores, edit holders: List<Size>) {
+  proved require is_sound(scores, holders)
+  claim is_sound(scores, holders) and leaves_no_free_trade(scores, holders)
+
   loop {
+    invariant is_sound(scores, holders)
+
     // Any trade may have changed who has the fewest lots.
     spec traded = holders
     deal_unwanted(scores, edit holders)
     proof unwanted_lots_are_harmless(scores, traded, holders)
-    holders =
-      free_lot_swap(scores, holders) else free_share_swap(scores, holders) else return holders
+    holders = find_free_trade(scores, holders) else return
   }
 }
 
+// Returns the division after a free trade of either kind, if there is one.
+fn find_free_trade(scores: Scores, holders: [Size]) -> List<Size>? {
+  proved require is_division(scores, holders)
+  claim if result is some(traded) {
+    is_division(scores, traded) and is_harmless(scores, holders, traded)
+  } else {
+    leaves_no_free_trade(scores, holders)
+  }
+
+  find_free_lot_swap(scores, holders) else find_free_share_swap(scores, holders)
+}
+
+// Of equally good attempts, this returns the first.
+fn best_attempt(scores: Scores) -> List<Size> {
+  require scores.cousin_count > 0
+  claim is_division(scores, result)
+
+  var best = attempt(scores, 0), best_rating = rate(scores, best)
+  for seed in 1..attempts {
+    candidate = attempt(scores, seed)
+    rating = rate(scores, candidate)
+    if rating.is_better_than(best_rating) { (best, best_rating) = (candidate, rating) }
+  }
+
+  best
+}
+
+// Deals the lots at random, and improves on that for as long as a simple step can.
 fn attempt(scores: Scores, seed: Int) -> List<Size> {
   require scores.cousin_count > 0
   claim is_division(scores, result)
@@ -143,17 +194,24 @@ fn attempt(scores: Scores, seed: Int) -> List<Size> {
   for _ in scores.lots { holders.push(rng.below(scores.cousin_count)) }
   loop {
     settle(scores, edit holders)
-    if swap_lots(scores, edit holders) { continue }
+    if swap_to_raise_product(scores, edit holders) { continue }
     if not serve_one_more(scores, edit holders) { return holders }
   }
 }
 
-// Ranks divisions, the least first: by how many cousins get nothing that they want, then by the
-// total envy, and then by the product of the shares' values.
-fn drawbacks(scores: Scores, holders: [Size]) -> (Int, Int, F64) {
+// How good a division is. `left_out` counts the cousins who get nothing that they want, and
+// `log_product` is of what the others think their own shares are worth.
+data Rating { left_out: Int, total_envy: Int, log_product: F64 }
+
+// Leaving fewer out comes first, then less envy, and then a higher product.
+fn Rating.is_better_than(self, other: Rating) -> Bool {
+  (@left_out, @total_envy, -@log_product) < (other.left_out, other.total_envy, -other.log_product)
+}
+
+fn rate(scores: Scores, holders: [Size]) -> Rating {
   proved require is_division(scores, holders)
-  claim result.0 == scores.cousin_count - served_count(scores, holders)
-  claim result.1 == total_envy(scores, holders)
+  claim result.left_out == scores.cousin_count - served_count(scores, holders)
+  claim result.total_envy == total_envy(scores, holders)
 
   var left_out = 0, all_envy = 0, log_product = 0.0
   for judge in 0..scores.cousin_count {
@@ -175,12 +233,12 @@ fn drawbacks(scores: Scores, holders: [Size]) -> (Int, Int, F64) {
     if own == 0 { left_out += 1 } else { log_product += F64(own).ln() }
   }
 
-  (left_out, all_envy, -log_product)
+  Rating { left_out, total_envy: all_envy, log_product }
 }
 
 // Looks for a better division in which an envious cousin takes one lot from the share that they
 // envy, perhaps for one of their own.
-fn ease_envy(scores: Scores, holders: [Size]) -> List<Size>? {
+fn find_less_envy(scores: Scores, holders: [Size]) -> List<Size>? {
   proved require is_division(scores, holders)
   claim if result is some(eased) {
     is_division(scores, eased) and keeps_promise(scores, eased) and wastes_nothing(scores, eased)
@@ -188,7 +246,7 @@ fn ease_envy(scores: Scores, holders: [Size]) -> List<Size>? {
 
   claim if result is some(eased) { served_count(scores, eased) >= served_count(scores, holders) }
 
-  current = drawbacks(scores, holders)
+  current = rate(scores, holders)
   for lot, holder in holders {
     for judge in 0..scores.cousin_count {
       if scores.lots[lot][judge] == 0 { continue }
@@ -196,13 +254,16 @@ fn ease_envy(scores: Scores, holders: [Size]) -> List<Size>? {
 
       var taken = copy holders
       taken[lot] = judge
-      if drawbacks(scores, taken) < current and is_acceptable(scores, taken) { return taken }
+      if rate(scores, taken).is_better_than(current) and is_fair_without_waste(scores, taken) {
+        return taken
+      }
 
       for offered, owner in holders {
         if owner != judge or scores.lots[offered][holder] == 0 { continue }
         var swapped = copy taken
         swapped[offered] = holder
-        if drawbacks(scores, swapped) < current and is_acceptable(scores, swapped) {
+        if rate(scores, swapped).is_better_than(current)
+            and is_fair_without_waste(scores, swapped) {
           return swapped
         }
       }
@@ -212,7 +273,7 @@ fn ease_envy(scores: Scores, holders: [Size]) -> List<Size>? {
   none
 }
 
-fn is_acceptable(scores: Scores, holders: [Size]) -> Bool {
+fn is_fair_without_waste(scores: Scores, holders: [Size]) -> Bool {
   proved require is_division(scores, holders)
   claim result == (keeps_promise(scores, holders) and wastes_nothing(scores, holders))
 
@@ -230,7 +291,7 @@ fn is_acceptable(scores: Scores, holders: [Size]) -> Bool {
 }
 
 // Returns the division after a free swap of one lot for another, if there is one.
-fn free_lot_swap(scores: Scores, holders: [Size]) -> List<Size>? {
+fn find_free_lot_swap(scores: Scores, holders: [Size]) -> List<Size>? {
   proved require is_division(scores, holders)
   claim if result is some(swapped) {
     is_division(scores, swapped) and is_harmless(scores, holders, swapped)
@@ -248,11 +309,11 @@ fn free_lot_swap(scores: Scores, holders: [Size]) -> List<Size>? {
       proof lot_swap_gains(scores, holders, lot, other_lot)
       first_gain = scores.lots[other_lot][first] - scores.lots[lot][first]
       second_gain = scores.lots[lot][second] - scores.lots[other_lot][second]
-      if first == second or not suits_both(first_gain, second_gain) { continue }
+      if first == second or not one_gains_and_neither_loses(first_gain, second_gain) { continue }
 
       var swapped = copy holders
       swapped.swap(lot, other_lot)
-      if does_no_harm(scores, holders, swapped) { return swapped }
+      if is_harmless_trade(scores, holders, swapped) { return swapped }
     }
   }
 
@@ -260,7 +321,7 @@ fn free_lot_swap(scores: Scores, holders: [Size]) -> List<Size>? {
 }
 
 // Returns the division after a free swap of two whole shares, if there is one.
-fn free_share_swap(scores: Scores, holders: [Size]) -> List<Size>? {
+fn find_free_share_swap(scores: Scores, holders: [Size]) -> List<Size>? {
   proved require is_division(scores, holders)
   claim if result is some(swapped) {
     is_division(scores, swapped) and is_harmless(scores, holders, swapped)
@@ -278,29 +339,31 @@ fn free_share_swap(scores: Scores, holders: [Size]) -> List<Size>? {
       proof share_swap_gains(scores, holders, first, second)
       first_gain = share_value(scores, holders, first, second) - own[first]
       second_gain = share_value(scores, holders, second, first) - own[second]
-      if not suits_both(first_gain, second_gain) { continue }
+      if not one_gains_and_neither_loses(first_gain, second_gain) { continue }
 
       swapped: List<Size> = holders.map(holder => {
         if holder == first { second } else if holder == second { first } else { holder }
       })
 
-      if does_no_harm(scores, holders, swapped) { return swapped }
+      if is_harmless_trade(scores, holders, swapped) { return swapped }
     }
   }
 
   none
 }
 
-fn suits_both(first_gain: Int, second_gain: Int) -> Bool {
+fn one_gains_and_neither_loses(first_gain: Int, second_gain: Int) -> Bool {
   min(first_gain, second_gain) >= 0 and first_gain + second_gain > 0
 }
 
-fn does_no_harm(scores: Scores, before: [Size], after: [Size]) -> Bool {
+fn is_harmless_trade(scores: Scores, before: [Size], after: [Size]) -> Bool {
   proved require is_division(scores, before) and is_division(scores, after)
   claim result == is_harmless(scores, before, after)
 
-  (was, now) = (drawbacks(scores, before), drawbacks(scores, after))
-  now.0 <= was.0 and now.1 <= was.1 and is_acceptable(scores, after)
+  (was, now) = (rate(scores, before), rate(scores, after))
+  now.left_out <= was.left_out
+    and now.total_envy <= was.total_envy
+    and is_fair_without_waste(scores, after)
 }
 
 // The two divisions differ only in lots that have no points at all.
@@ -332,18 +395,19 @@ fn deal_unwanted(scores: Scores, edit holders: List<Size>) {
 
 fn is_wanted(scores: Scores, lot: Size) -> Bool { scores.lots[lot].any(points => points > 0) }
 
-// Compares what two cousins' shares are worth to them before and after a trade. It's a gain if
-// fewer of them are left with nothing, or else if the product rises. Each gain raises the same
-// measure for the whole family, so the search can't go round in a circle.
-fn is_gain(first: Int, second: Int, new_first: Int, new_second: Int) -> Bool {
+// Compares what two cousins' shares are worth to them before and after a trade. The product only
+// counts if as many of them are served as before. Each trade that passes raises the same measure
+// for the whole family, so the search can't go round in a circle.
+fn serves_more_or_raises_product(first: Int, second: Int, new_first: Int, new_second: Int) -> Bool {
   served = Int(first > 0) + Int(second > 0)
   new_served = Int(new_first > 0) + Int(new_second > 0)
   if served != new_served { return new_served > served }
   max(new_first, 1) * max(new_second, 1) > max(first, 1) * max(second, 1)
 }
 
-// Makes each swap of two lots that's a gain, and returns whether there was one.
-fn swap_lots(scores: Scores, edit holders: List<Size>) -> Bool {
+// Makes each swap of two lots that serves more cousins or raises the product, and returns whether
+// there was one.
+fn swap_to_raise_product(scores: Scores, edit holders: List<Size>) -> Bool {
   proved require is_division(scores, holders)
   claim is_division(scores, holders)
 
@@ -359,7 +423,9 @@ fn swap_lots(scores: Scores, edit holders: List<Size>) -> Bool {
       if first == second { continue }
       new_first = own[first] - scores.lots[lot][first] + scores.lots[other_lot][first]
       new_second = own[second] - scores.lots[other_lot][second] + scores.lots[lot][second]
-      if not is_gain(own[first], own[second], new_first, new_second) { continue }
+      if not serves_more_or_raises_product(own[first], own[second], new_first, new_second) {
+        continue
+      }
 
       holders.swap(lot, other_lot)
       own[first] = new_first
@@ -371,7 +437,7 @@ fn swap_lots(scores: Scores, edit holders: List<Size>) -> Bool {
   has_swapped
 }
 
-// Hands lots over until doing so is no longer a gain.
+// Hands lots over for as long as that serves more cousins or raises the product.
 fn settle(scores: Scores, edit holders: List<Size>) {
   proved require is_division(scores, holders)
   claim is_division(scores, holders) and is_settled(scores, holders)
@@ -398,19 +464,24 @@ fn settle(scores: Scores, edit holders: List<Size>) {
   }
 }
 
-// Returns a cousin whom it would be a gain to hand a lot to, given everyone's points for it.
+// Returns a cousin whom `settle` should hand a lot to, given everyone's points for it.
 fn find_taker(points: [envy.Points], own: [Int], giver: Size) -> Size? {
   require points.size == own.size and giver < own.size
   claim if result is some(taker) { taker < own.size }
   claim if result is none {
     every taker in 0..own.size {
-      taker == giver or is_no_gain(own[taker], own[giver], points[taker], points[giver])
+      taker == giver or cannot_raise_product(own[taker], own[giver], points[taker], points[giver])
     }
   }
 
   for taker, value in own {
     if taker == giver { continue }
-    if is_gain(value, own[giver], value + points[taker], own[giver] - points[giver]) {
+    if serves_more_or_raises_product(
+      value,
+      own[giver],
+      value + points[taker],
+      own[giver] - points[giver],
+    ) {
       return taker
     }
   }
@@ -418,9 +489,9 @@ fn find_taker(points: [envy.Points], own: [Int], giver: Size) -> Size? {
   none
 }
 
-// What follows if it's no gain to hand over a lot that's worth `gained` to the taker and `lost` to
+// What follows if `settle` doesn't hand over a lot that's worth `gained` to the taker and `lost` to
 // the giver.
-spec fn is_no_gain(taker_has: Int, giver_has: Int, gained: Int, lost: Int) -> Bool {
+spec fn cannot_raise_product(taker_has: Int, giver_has: Int, gained: Int, lost: Int) -> Bool {
   if taker_has >= 0 and giver_has >= lost and gained > 0 {
     lost > 0 and gained * giver_has <= lost * (taker_has + gained)
   }
@@ -430,7 +501,7 @@ spec fn stays(scores: Scores, holders: [Size], lot: Int) -> Bool {
   giver = holders.get(lot) else return true
   every taker in 0..scores.cousin_count {
     taker == giver
-      or is_no_gain(
+      or cannot_raise_product(
         worth(scores, holders, taker, taker),
         worth(scores, holders, giver, giver),
         score(scores, lot, taker),
