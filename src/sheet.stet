@@ -21,8 +21,8 @@ const instructions = """
   # send it back. Lines that begin with # are ignored.
   """
 
-// One keepsake on a sheet, with that cousin's own mark.
-data Line { name: Name, mark: Mark }
+// One keepsake on a sheet. Only the name decides where it goes, whatever it `carries`.
+data Line<T> { name: Name, carries: T }
 
 pub fn text_for(family: Family, cousin: Size) -> Text {
   require cousin < family.cousins.size
@@ -51,7 +51,7 @@ pub proof fn hides_the_order(first: Family, second: Family, cousin: Size) {
   has_one_order(these, those)
 }
 
-proof fn has_one_order(first: [List<Line>], second: [List<Line>]) {
+proof fn has_one_order(first: [List<Line<Mark>>], second: [List<Line<Mark>>]) {
   require is_permutation(first, second), every lines in first { lines.size > 0 }
   require first.all_distinct(lines => unicode.name_key(lines[0].name))
   claim alphabetical(first) == alphabetical(second)
@@ -73,15 +73,15 @@ pub spec fn looks_alike(first: Lot, second: Lot, cousin: Size) -> Bool {
 }
 
 // Returns all that a cousin may see of each lot.
-fn own_lines(family: Family, cousin: Size) -> List<List<Line>> {
+fn own_lines(family: Family, cousin: Size) -> List<List<Line<Mark>>> {
   family.lots.map(lot => lot.keepsakes.map(keepsake => Line {
     name: keepsake.name,
-    mark: keepsake.marks[cousin],
+    carries: keepsake.marks[cousin],
   }))
 }
 
 // Every sheet is in this order, since the table's own can show what the others want.
-fn alphabetical(lots: [List<Line>]) -> List<List<Line>> {
+fn alphabetical<T: Copy + Equal>(lots: [List<Line<T>>]) -> List<List<Line<T>>> {
   require every lines in lots { lines.size > 0 }
   claim is_permutation(result, lots)
   claim every below in 0..result.size {
@@ -93,14 +93,20 @@ fn alphabetical(lots: [List<Line>]) -> List<List<Line>> {
   lots.sorted_by(lines => unicode.name_key(lines[0].name))
 }
 
-// Returns how far down a cousin's sheet each of the keepsakes is.
-fn positions_on_sheet(family: Family, cousin: Size, keepsakes: [Name]) -> List<Size> {
-  var positions = Map<Name, Size>()
-  for at, line in alphabetical(own_lines(family, cousin)).flatten() { positions[line.name] = at }
-  keepsakes.map(name => positions.get(name) else panic("a sheet lists every keepsake"))
+// Returns how far down every sheet each of the table's rows is.
+fn positions_on_sheet(family: Family) -> List<Size> {
+  places = family.places()
+  var lots = List.filled(family.lots.size, List<Line<Size>>())
+  for row, place in places {
+    lots[place.lot].push(Line { name: family.keepsake(place).name, carries: row })
+  }
+
+  var positions = List.filled(places.size, Size(0))
+  for position, line in alphabetical(lots).flatten() { positions[line.carries] = position }
+  positions
 }
 
-fn lay_out(cousin: Name, lots: [List<Line>]) -> Text {
+fn lay_out(cousin: Name, lots: [List<Line<Mark>>]) -> Text {
   var text = "{heading} {cousin}\n\n{instructions}\n\n"
   for lines in lots {
     is_set = lines.size > 1
@@ -108,7 +114,7 @@ fn lay_out(cousin: Name, lots: [List<Line>]) -> Text {
       text.add("# The next {lines.size} are tied into one set, which goes to one cousin.\n")
     }
 
-    for line in lines { text.add("[{in_brackets(line.mark)}] {line.name}\n") }
+    for line in lines { text.add("[{in_brackets(line.carries)}] {line.name}\n") }
     if is_set { text.add("# That's the end of the set.\n") }
   }
 
@@ -168,7 +174,7 @@ pub fn interpret(family: Family, cousin: Size, text: Str) -> Reading {
 
   names = family.places().map(place => family.keepsake(place).name)
   written = parse(names, text)
-  marks = new_marks(written, family.column(cousin), positions_on_sheet(family, cousin, names))
+  marks = new_marks(written, family.column(cousin), positions_on_sheet(family))
 
   var total = 0, left_out = List<Name>(), shrunk = List<Name>()
   for row, name in names {
@@ -258,13 +264,18 @@ fn parse(keepsakes: [Name], text: Str) -> List<Mark?> {
     written[row] = mark
   }
 
-  left_out = rows.filter((_, row) => written[row] is none)
+  check_skipped_lines(skipped, rows.filter((_, row) => written[row] is none), keepsakes)
+  written
+}
+
+// With a number beside the brackets, as in "[ ] 40 Album", a line looks like an unknown name that
+// asks for nothing, and skipping it would lose that number. So it's refused if it names a keepsake
+// that's left out, which is only known once every line has been read.
+fn check_skipped_lines(skipped: [(Int, Str)], left_out: Map<Text, Size>, keepsakes: [Name]) {
   for (number, line) in skipped {
     row = longest_named(left_out, line) else continue
     fail Refused.bad_line(number, :not_alone(keepsakes[row]))
   }
-
-  written
 }
 
 // Returns the row of the longest name that's in the line, since one name can be part of another.
