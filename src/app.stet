@@ -4,7 +4,8 @@ import cores
 import unicode
 import ./envy { Opinion }
 import ./family {
-  Family, Name, Place, Refusal, is_most_wanted_first, keeps_equal_lots_in_order, total_points,
+  Family, Name, Place, Refusal, differs_only_for, is_most_wanted_first, keeps_equal_lots_in_order,
+  points_spent,
 }
 import ./packing
 import ./sheet { Reading }
@@ -370,7 +371,7 @@ pub fn App.apply_sheet(edit self, cousin: Size, text: Str) -> Reading {
 
   // It changes only that cousin's marks, and leaves them with exactly a hundred spent.
   claim if sheet.interpret returned _ {
-    @family.differs_only_for(cousin, old @family) and total_points(@family.lots, cousin) == 100
+    differs_only_for(cousin, old @family, @family) and points_spent(@family.lots, cousin) == 100
   } else {
     @family == old @family
   }

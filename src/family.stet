@@ -27,7 +27,7 @@ pub type Family { pub readonly cousins: List<Name> = [], pub readonly lots: List
   claim every lot in @lots { is_complete(lot, @cousins.size) }
 
   // Nobody spends more than a hundred points.
-  claim every cousin in 0..@cousins.size { total_points(@lots, cousin) <= 100 }
+  claim every cousin in 0..@cousins.size { points_spent(@lots, cousin) <= 100 }
 
   // Either nothing has been divided yet, or every lot goes to exactly one of the cousins.
   claim (every lot in @lots { lot.holder is none })
@@ -61,13 +61,15 @@ pub spec fn points_for(keepsake: Keepsake, cousin: Int) -> Int {
   if keepsake.marks.get(cousin) is some(mark) { mark.points } else { 0 }
 }
 
+// One cousin's points on all of a lot's keepsakes.
 pub spec fn lot_points(lot: Lot, cousin: Int) -> Int {
   claim result >= 0
 
   lot.keepsakes.sum(keepsake => points_for(keepsake, cousin))
 }
 
-pub spec fn total_points(lots: [Lot], cousin: Int) -> Int {
+// What one cousin has spent on all of the lots.
+pub spec fn points_spent(lots: [Lot], cousin: Int) -> Int {
   lots.sum(lot => lot_points(lot, cousin))
 }
 
@@ -181,13 +183,13 @@ pub fn Lot.points(self, cousin: Size) -> Int {
 
 pub fn Family.points_left(self, cousin: Size) -> Int {
   require cousin < @cousins.size
-  claim result == 100 - total_points(@lots, cousin)
+  claim result == 100 - points_spent(@lots, cousin)
 
   budget - spent(@lots, cousin)
 }
 
 fn spent(lots: [Lot], cousin: Size) -> Int {
-  claim result == total_points(lots, cousin)
+  claim result == points_spent(lots, cousin)
 
   lots.sum(lot => lot.points(cousin))
 }
@@ -197,7 +199,7 @@ pub fn Family.set_points(edit self, place: Place, cousin: Size, points: Size) {
 
   // Points are refused just when they'd take the cousin over a hundred.
   claim succeeds
-    == (total_points(old @lots, cousin) - points_for((old self).keepsake(place), cousin) + points
+    == (points_spent(old @lots, cousin) - points_for((old self).keepsake(place), cousin) + points
       <= 100)
   claim if succeeds { points_for(@keepsake(place), cousin) == points }
   claim if succeeds {
@@ -290,9 +292,9 @@ pub fn Family.remove_cousin(edit self, cousin: Size) {
   }
 
   // The others keep their own points.
-  claim every other in 0..cousin { total_points(@lots, other) == total_points(old @lots, other) }
+  claim every other in 0..cousin { points_spent(@lots, other) == points_spent(old @lots, other) }
   claim every other in cousin..@cousins.size {
-    total_points(@lots, other) == total_points(old @lots, other + 1)
+    points_spent(@lots, other) == points_spent(old @lots, other + 1)
   }
 
   holds_a_lot = @lots.any(lot => lot.holder == cousin)
@@ -302,9 +304,9 @@ pub fn Family.remove_cousin(edit self, cousin: Size) {
   })
 
   @cousins.remove(cousin)
-  prove every other in 0..@cousins.size { total_points(@lots, other) <= 100 } by {
+  prove every other in 0..@cousins.size { points_spent(@lots, other) <= 100 } by {
     source = if other < cousin { other } else { other + 1 }
-    prove total_points(@lots, other) == total_points(old @lots, source)
+    prove points_spent(@lots, other) == points_spent(old @lots, source)
   }
 }
 
@@ -453,25 +455,25 @@ pub fn Family.untie(edit self, place: Place) {
 }
 
 // A lot's total is every cousin's points on all of its keepsakes.
-pub spec fn lot_total(lot: Lot) -> Int {
+pub spec fn combined_points(lot: Lot) -> Int {
   lot.keepsakes.sum(keepsake => keepsake.marks.sum(mark => mark.points))
 }
 
 // No lot stands above one with a higher total.
 pub spec fn is_most_wanted_first(lots: [Lot]) -> Bool {
   every below in 0..lots.size {
-    every above in 0..below { lot_total(lots[above]) >= lot_total(lots[below]) }
+    every above in 0..below { combined_points(lots[above]) >= combined_points(lots[below]) }
   }
 }
 
 // Lots with equal totals are in the order that they had.
 pub spec fn keeps_equal_lots_in_order(before: [Lot], after: [Lot]) -> Bool {
-  keeps_ties(after, before, (first, second) => lot_total(first) > lot_total(second))
+  keeps_ties(after, before, (first, second) => combined_points(first) > combined_points(second))
 }
 
 // An i128 holds the total of a lot of any size, which the proof of the sort needs.
-fn Lot.total(self) -> i128 {
-  claim result == lot_total(self)
+fn Lot.combined_points(self) -> i128 {
+  claim result == combined_points(self)
 
   @keepsakes.sum(keepsake => i128(keepsake.marks.sum(mark => Int(mark.points))))
 }
@@ -490,7 +492,7 @@ pub fn Family.sort_by_total(edit self) {
     }
   }
 
-  @lots.sort_by(lot => -lot.total())
+  @lots.sort_by(lot => -lot.combined_points())
 }
 
 pub fn Family.is_divided(self) -> Bool {
@@ -528,7 +530,7 @@ pub spec fn has_same_keepsakes(before: [Lot], after: [Lot]) -> Bool {
 pub fn Family.divide(edit self) {
   claim succeeds
     == (@cousins.size > 0
-      and every cousin in 0..@cousins.size { total_points(@lots, cousin) == 100 })
+      and every cousin in 0..@cousins.size { points_spent(@lots, cousin) == 100 })
   claim if succeeds {
     @is_divided() and keeps_promise((old self).scores(), @holders())
   }
@@ -636,7 +638,7 @@ pub spec fn lot_marks(lot: Lot, cousin: Size) -> [Mark] {
 
 // One cousin's marks, in the order of the table's rows.
 pub spec fn column_of(lots: [Lot], cousin: Size) -> [Mark] {
-  claim result.sum(mark => mark.points) == total_points(lots, cousin)
+  claim result.sum(mark => mark.points) == points_spent(lots, cousin)
 
   last = lots.last() else return []
   column_of(lots[..lots.size - 1], cousin) + lot_marks(last, cousin)
@@ -655,7 +657,7 @@ pub fn Family.column(self, cousin: Size) -> List<Mark> {
 }
 
 // The holder, the keepsakes and everyone else's marks are the same.
-pub spec fn differs_only_for(cousin: Size, before: Lot, after: Lot) -> Bool {
+pub spec fn lot_differs_only_for(cousin: Size, before: Lot, after: Lot) -> Bool {
   after.holder == before.holder
     and after.keepsakes.size == before.keepsakes.size
     and every at in 0..before.keepsakes.size {
@@ -668,28 +670,30 @@ pub spec fn differs_only_for(cousin: Size, before: Lot, after: Lot) -> Bool {
     }
 }
 
-pub spec fn Family.differs_only_for(self, cousin: Size, before: Family) -> Bool {
-  @cousins == before.cousins
-    and @lots.size == before.lots.size
-    and every lot in 0..@lots.size { differs_only_for(cousin, before.lots[lot], @lots[lot]) }
+pub spec fn differs_only_for(cousin: Size, before: Family, after: Family) -> Bool {
+  after.cousins == before.cousins
+    and after.lots.size == before.lots.size
+    and every lot in 0..after.lots.size {
+      lot_differs_only_for(cousin, before.lots[lot], after.lots[lot])
+    }
 }
 
 // Replaces all of one cousin's marks at once.
 pub fn Family.set_column(edit self, cousin: Size, marks: [Mark]) {
   require cousin < @cousins.size, marks.size == @column(cousin).size
   require marks.sum(mark => Int(mark.points)) == budget
-  claim column_of(@lots, cousin) == marks and total_points(@lots, cousin) == 100
-  claim @differs_only_for(cousin, old self)
+  claim column_of(@lots, cousin) == marks and points_spent(@lots, cousin) == 100
+  claim differs_only_for(cousin, old self, self)
   claim if marks == column_of(old @lots, cousin) { self == old self }
 
   var lots = List<Lot>(), row = 0
   for at, lot in @lots {
     invariant lots.size == at and row == column_of(@lots[..at], cousin).size
     invariant row <= marks.size and column_of(lots, cousin) == marks[..row]
-    invariant every done in 0..at { differs_only_for(cousin, @lots[done], lots[done]) }
+    invariant every done in 0..at { lot_differs_only_for(cousin, @lots[done], lots[done]) }
     invariant if marks[..row] == column_of(@lots[..at], cousin) { lots == @lots[..at] }
     invariant every other in 0..@cousins.size {
-      other == cousin or total_points(lots, other) == total_points(@lots[..at], other)
+      other == cousin or points_spent(lots, other) == points_spent(@lots[..at], other)
     }
 
     end = row + lot.keepsakes.size
@@ -702,7 +706,7 @@ pub fn Family.set_column(edit self, cousin: Size, marks: [Mark]) {
 
 fn Lot.with_marks(self, cousin: Size, marks: [Mark], count: Size) -> Lot {
   proved require is_complete(self, count) and cousin < count and marks.size == @keepsakes.size
-  claim lot_marks(result, cousin) == marks and differs_only_for(cousin, self, result)
+  claim lot_marks(result, cousin) == marks and lot_differs_only_for(cousin, self, result)
   claim if marks == lot_marks(self, cousin) { result == self }
   claim every other in 0..count {
     other == cousin or lot_points(result, other) == lot_points(self, other)

@@ -1,7 +1,7 @@
 // The packing lists and the list of copies to make.
 import unicode
 import ./envy { keeps_promise }
-import ./family { Family, Lot, gets_copy, total_points }
+import ./family { Family, Lot, gets_copy, points_spent }
 import ./wording
 
 pub const file: Path = "packing-lists.txt"
@@ -32,7 +32,7 @@ pub fn pages(family: Family) -> List<Text> {
   require family.is_divided()
   claim {
     is_ready = keeps_promise(family.scores(), family.holders())
-      and every cousin in 0..family.cousins.size { total_points(family.lots, cousin) == 100 }
+      and every cousin in 0..family.cousins.size { points_spent(family.lots, cousin) == 100 }
     result.size == family.cousins.size + if is_ready { 1 } else { 2 }
   }
 

@@ -1,6 +1,6 @@
 // Puts refusals, unspent points, lots, envy and what came of a score sheet into words.
 import ./envy { Opinion }
-import ./family { Family, Refusal, total_points }
+import ./family { Family, Refusal, points_spent }
 import ./sheet { Reading, Refused }
 
 pub fn refusal(reason: Refusal) -> Text {
@@ -17,7 +17,7 @@ fn points(count: Int) -> Text { count.with_noun("point", "points") }
 // Returns a sentence for each cousin who has points left.
 pub fn unspent(family: Family) -> List<Text> {
   claim result.is_empty()
-    == every cousin in 0..family.cousins.size { total_points(family.lots, cousin) == 100 }
+    == every cousin in 0..family.cousins.size { points_spent(family.lots, cousin) == 100 }
 
   var sentences = List<Text>()
   for cousin, name in family.cousins {
