@@ -68,7 +68,8 @@ pub spec fn is_favorite(
   }
 }
 
-// All that the screen and the sentences about envy take from an opinion is true.
+// All that the screen and the sentences about envy take from an opinion is true. Any lot that's
+// named is the best in the share, so if the envy outlasts it, no other would do.
 pub spec fn is_accurate(
   found: Opinion,
   scores: Scores,
@@ -131,20 +132,10 @@ pub fn favorite_lot(scores: Scores, holders: [Size], judge: Size, holder: Size) 
 
 pub fn opinion(scores: Scores, holders: [Size], judge: Size, holder: Size) -> Opinion {
   proved require is_division(scores, holders) and judge < scores.cousin_count
-  claim result.own == worth(scores, holders, judge, judge)
-  claim result.theirs == worth(scores, holders, judge, holder)
-  claim (result.envy is :content) == (result.theirs <= result.own)
+  claim is_accurate(result, scores, holders, judge, holder)
 
   // A broken promise is always pointed out, and there are no false alarms.
   claim (result.envy is :beyond_one_lot(_)) == not is_fair_to(scores, holders, judge, holder)
-
-  // The lot that's named really does end the envy.
-  claim if result.envy is :within_one_lot(lot) {
-    holders.get(lot) == holder and result.theirs - score(scores, lot, judge) <= result.own
-  }
-
-  // Any lot that's named is the best in the share, so if the envy outlasts it, no other would do.
-  claim is_accurate(result, scores, holders, judge, holder)
 
   own = share_value(scores, holders, judge, judge)
   theirs = share_value(scores, holders, judge, holder)

@@ -85,15 +85,15 @@ pub fn Family.opinions(self) -> List<List<Opinion>> {
   claim result.size == if @is_divided() { @cousins.size } else { 0 }
   claim every judge in 0..result.size {
     result[judge].size == @cousins.size and every holder in 0..@cousins.size {
-      result[judge][holder].theirs == worth(@scores(), @holders(), judge, holder)
-        and (result[judge][holder].envy is :beyond_one_lot(_))
-          == not is_fair_to(@scores(), @holders(), judge, holder)
+      is_accurate(result[judge][holder], @scores(), @holders(), judge, holder)
     }
   }
 
+  // A broken promise is always pointed out, and there are no false alarms.
   claim every judge in 0..result.size {
     every holder in 0..@cousins.size {
-      is_accurate(result[judge][holder], @scores(), @holders(), judge, holder)
+      (result[judge][holder].envy is :beyond_one_lot(_))
+        == not is_fair_to(@scores(), @holders(), judge, holder)
     }
   }
 

@@ -43,7 +43,8 @@ pub fn Family.set_points(edit self, place: Place, cousin: Size, points: Size) {
   claim succeeds
     == (points_spent(old @lots, cousin) - points_for((old self).keepsake(place), cousin) + points
       <= 100)
-  claim if succeeds { points_for(@keepsake(place), cousin) == points }
+
+  // Otherwise the cell gets those points, and nothing else changes.
   claim if succeeds {
     mark = Mark { ..(old self).keepsake(place).marks[cousin], points: Points(points) }
     @lots == with_mark(old @lots, place, cousin, mark)
