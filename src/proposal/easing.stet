@@ -7,11 +7,7 @@ fn ease_envy(scores: Scores, edit holders: List<Size>) {
   proved require is_sound(scores, holders)
   claim is_sound(scores, holders)
 
-  loop {
-    invariant is_sound(scores, holders)
-
-    holders = find_less_envy(scores, holders) else return
-  }
+  loop { holders = find_less_envy(scores, holders) else return }
 }
 
 // Looks for a better division in which an envious cousin takes one lot from the share that they

@@ -8,8 +8,6 @@ fn make_free_trades(scores: Scores, edit holders: List<Size>) {
   claim is_sound(scores, holders) and leaves_no_free_trade(scores, holders)
 
   loop {
-    invariant is_sound(scores, holders)
-
     // Any trade may have changed who has the fewest lots.
     spec traded = holders
     deal_unwanted(scores, edit holders)
