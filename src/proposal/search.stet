@@ -47,11 +47,13 @@ fn swap_to_raise_product(scores: Scores, edit holders: List<Size>) -> Bool {
 
   var own = own_values(scores, holders), has_swapped = false
   for at, lot in wanted {
+    points = scores.lots[lot]
     for other_lot in wanted[..at] {
       (first, second) = (holders[lot], holders[other_lot])
       if first == second { continue }
-      new_first = own[first] - scores.lots[lot][first] + scores.lots[other_lot][first]
-      new_second = own[second] - scores.lots[other_lot][second] + scores.lots[lot][second]
+      other_points = scores.lots[other_lot]
+      new_first = own[first] - points[first] + other_points[first]
+      new_second = own[second] - other_points[second] + points[second]
       if not serves_more_or_raises_product(own[first], own[second], new_first, new_second) {
         continue
       }
