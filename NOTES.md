@@ -55,13 +55,12 @@ None.
 - A keepsake that's added after the division goes to whoever has the fewest lots. If two lots with
   different holders are tied, the set goes to the holder of the one chosen first. A keepsake that's
   untied stays with its holder.
-- The lists are plain text, with a page for each. If the promise is broken or anyone has points
-  left, they're still printed, but begin with one "Before you pack" page, on the screen and on
-  paper. It names each breach, and each such cousin with the points that they have left.
+- The warning at the start of the lists is one "Before you pack" page, on the screen and on paper.
+  It names each breach of the promise, and each cousin who has points left, with how many.
 
 ### Saving and rescue
-- Whenever a save fails, as it does if something else has changed the file, the screen says so and
-  names the folder rescued-tables, and the save is tried again.
+- A save that has failed is tried again, and until it works the screen names the folder
+  rescued-tables.
 - A run that has changed the table, even by a change that it then undid, counts as unsaved at its
   end if the file can't be read or no longer holds just what was last saved. Only an unsaved run
   writes anything as it ends, whatever has become of the file.

@@ -147,7 +147,7 @@ test "it says so if the lists can't be written" {
   expect main() == 0 and Stdout.out.contains("Not written")
 }
 
-test "the example is ready to divide, as the README shows" {
+test "the example is ready to divide" {
   run_as_written()
   Fs.files["family.json"] = copy example
   Stdin.after(1s, "pq")
